@@ -1,0 +1,46 @@
+// What the user chooses about a survey.
+pub module
+
+pub type Count = Int where it >= 1, "must be at least 1"
+pub type Metres = Decimal(3)
+pub type Spacing = Metres where it > 0, "must be above 0"
+pub type Chance = F64 where 0.0 <= it <= 1.0, "must be from 0 to 1"
+
+// The stations form a grid, with columns from west to east and rows from south to north.
+pub data GridSize { columns: Count, rows: Count } where columns > 1 or rows > 1
+
+pub GridSize is Shown {
+  fn text(self) -> Text { "{@columns}x{@rows}" }
+}
+
+pub GridSize is FromText {
+  misfit = "must be COLUMNSxROWS, such as 8x6, with at least two stations"
+
+  fn read(text: Str) -> GridSize? {
+    (before, after) = text.cut('x')
+    columns = try Count.of(try before.parse_digits(10))
+    rows = try Count.of(try (try after).parse_digits(10))
+    if columns == 1 and rows == 1 { return none }
+    GridSize { columns, rows }
+  }
+}
+
+// The order of the visits in one loop, shown for the base A and the stations B, C and D.
+pub type Pattern =
+  | circuit  // A B C D A
+  | ladder   // A B C D C B A
+  | step     // A B A B C B C D C D A
+
+pub data Plan {
+  seed: u64,
+  size: GridSize,
+  spacing: Spacing,
+  stations_per_loop: Count,
+  pattern: Pattern,
+  readings_per_occupation: Count,
+  tare_chance: Chance,
+}
+
+expect GridSize.read("8x6") == GridSize { columns: 8, rows: 6 }
+expect GridSize.read(each("1x1", "0x5", "5x0", "8", "8x", "x6", "-2x3", "2x3x4", "")) is none
+test "a size reads back" (size: GridSize) { expect GridSize.read("{size}") == size }
