@@ -41,6 +41,12 @@ pub data Plan {
   tare_chance: Chance,
 }
 
+// Why a plan is beyond what the physical model can describe.
+pub table Unworkable | message: LogLine {
+  too_wide           | "the grid is over 1000 km along a side, which is too much for a flat map"
+  too_long           | "the survey would run into the year 2100, where the tide model ends"
+}
+
 expect GridSize.read("8x6") == GridSize { columns: 8, rows: 6 }
 expect GridSize.read(each("1x1", "0x5", "5x0", "8", "8x", "x6", "-2x3", "2x3x4", "")) is none
 test "a size reads back" (size: GridSize) { expect GridSize.read("{size}") == size }

@@ -1,0 +1,54 @@
+// When each occupation begins. The crew works around the clock.
+import random
+import ./ground { Station }
+import ./plan { Plan, Unworkable }
+
+pub const reading_interval = 1m
+
+const setup_seconds = 60    // Levelling the meter takes from this long to twice as long.
+const walking_speed = 1.25  // m/s
+const driving_speed = 12.0  // m/s
+const loading_seconds = 240.0
+
+const earliest_start = Moment.from_ms(1_735_714_800_000)  // 07:00 UTC on 1 January 2025.
+const tide_model_end = Moment.from_ms(4_102_444_800_000)  // The start of 2100.
+
+// Returns true if the plan would outlast the tide model even with no travel. That's known at once,
+// whereas `arrivals` needs all of the stations in memory.
+pub fn is_hopeless(plan: Plan) -> Bool {
+  readings = F64(plan.size.columns) * F64(plan.size.rows) * F64(plan.readings_per_occupation)
+  readings > F64((tide_model_end - earliest_start).seconds() / reading_interval.seconds())
+}
+
+// Returns the time of the first reading at each stop.
+pub fn arrivals(
+  stations: [Station],
+  stops: [Size],
+  readings: Int,
+  edit rng: random.Rng,
+) -> List<Moment> {
+  claim if succeeds { result.size == stops.size }
+
+  var arrivals = List<Moment>(), now = earliest_start + 24h * rng.below(365)
+  for index, stop in stops {
+    if index > 0 {
+      now += travel_time(stations[stops[index - 1]].distance_to(stations[stop]))
+      now += 1s * rng.between(setup_seconds, 2 * setup_seconds)
+    }
+
+    arrivals.push(now)
+    now += reading_interval * readings
+    if now > tide_model_end { fail Unworkable.too_long }
+  }
+
+  arrivals
+}
+
+// The crew walks or drives, whichever is quicker.
+fn travel_time(metres: F64) -> Duration {
+  seconds = min(metres / walking_speed, loading_seconds + metres / driving_speed)
+  1s * (seconds.ceil().to_int() else panic("a survey is at most 1000 km across"))
+}
+
+expect travel_time(100.0) == 80s
+expect travel_time(12_000.0) == 4m + 1000s
