@@ -45,7 +45,7 @@ fn generate(folder: Path, options: GenerateOptions) -> u8 {
   }
 
   save(made, folder) catch e { return io.report(file_error, "gravsim: {e.detail()}") }
-  0
+  print(made.summary())
 }
 
 fn GenerateOptions.plan(self) -> Plan {
@@ -72,4 +72,12 @@ fn save(made: Dataset, folder: Path) {
     tree.add_folder(dataset.truth_folder)
     for file in dataset.File.all { tree.add_file(file.path, add => made.write(file, add)) }
   })
+}
+
+fn print(text: Str) -> u8 {
+  io.write_stdout(text) catch e {
+    return io.report(file_error, "gravsim: output was lost: {e}")
+  }
+
+  0
 }

@@ -6,7 +6,10 @@ import server/scenarios {
 
 fn with_tool(scene: fn()) { scenarios.run(main, autostart: false, scene) }
 
-fn run_quietly(command: Str) { expect run_command(command) == CommandResult {} }
+fn run_cleanly(command: Str) {
+  result = run_command(command)
+  expect result.exit_code == 0 and result.stderr == ""
+}
 
 fn refusal(exit_code: u8, message: Str) -> CommandResult {
   CommandResult { exit_code, stderr: "gravsim: {message}\n" }
@@ -66,7 +69,7 @@ test "the files add up exactly, with tares only between stations" with scenarios
   shape = each("--size 2x1", "--size 1x4 --loop 1 --readings 1", "--size 4x3 --loop 5")
   chance = each("0", "0.4", "1")
   with_tool(() => {
-    run_quietly("generate s --seed 5 --pattern {pattern.name} {shape} --tare-chance {chance}")
+    run_cleanly("generate s --seed 5 --pattern {pattern.name} {shape} --tare-chance {chance}")
     expect_consistent_files("s")
   })
 }
@@ -75,9 +78,9 @@ test "the same seed and options give the same files, and the truth records them"
   options = "--seed 18446744073709551615 --size 3x4 --spacing 2.5 --loop 4 --pattern ladder"
     + " --readings 2 --tare-chance 0.25"
   with_tool(() => {
-    run_quietly("generate a {options}")
-    run_quietly("generate b {options}")
-    run_quietly("generate c {contents("a/truth/options.txt").trim()}")
+    run_cleanly("generate a {options}")
+    run_cleanly("generate b {options}")
+    run_cleanly("generate c {contents("a/truth/options.txt").trim()}")
     expect survey_files("a") == survey_files("b")
     expect survey_files("a") == survey_files("c")
   })
@@ -85,7 +88,7 @@ test "the same seed and options give the same files, and the truth records them"
 
 test "generate never writes over anything" with scenarios {
   with_tool(() => {
-    run_quietly("generate s --seed 1")
+    run_cleanly("generate s --seed 1")
     before = survey_files("s")
     expect run_command("generate s --seed 2") == refusal(1, `"s": it already exists`)
     expect survey_files("s") == before
@@ -122,5 +125,18 @@ test "a bad plan is refused, and nothing is written" with scenarios {
   with_tool(() => {
     expect run_command("generate s --seed 1 {options}") == refusal(2, message)
     expect read_file("s/readings.csv") is none
+  })
+}
+
+// The deviations were checked against Python's statistics.pstdev of truth/parts.csv.
+test "generate sums up the survey" with scenarios {
+  summary = """
+    168 readings at 48 stations, over 6.2 hours from 2025-09-22
+    3 tares on 55 legs
+    standard deviation in uGal: signal 2466, tide 33, drift 67, tares 95
+
+    """
+  with_tool(() => {
+    expect run_command("generate s --seed 7") == CommandResult { stdout: summary }
   })
 }

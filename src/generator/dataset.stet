@@ -3,6 +3,7 @@ pub module
 
 import time
 import ./plan { Plan }
+import ./summary
 import ./survey { Survey }
 
 pub const truth_folder = "truth"
@@ -21,6 +22,8 @@ pub type Dataset { plan: Plan, survey: Survey }
 pub fn Dataset.new(plan: Plan) -> Dataset fails plan.Unworkable {
   Dataset { plan, survey: Survey.new(plan) }
 }
+
+pub fn Dataset.summary(self) -> Text { summary.describe(@survey) }
 
 // Passes a file's contents to `add`, a line at a time. No cell can need CSV's quotes. Readings,
 // occupations and legs are numbered from 1.
