@@ -3,6 +3,10 @@ stet 55 sha384:26ddffcae810c9e652173bd82c143449b901fbec22662ef3d37be99e9c436ea6b
 // All that this program may access. If its code needs more, stet check says what to add.
 limits src/main.stet
   may edit args
+  only src/main, src/generator/ may use src/generator/
 
 // The generator is granted no ports, so no clock, file or system randomness can change a survey.
 folder src/generator restricted
+
+// Scoring knows a survey only by its files, as a reducer does.
+folder src/scoring restricted

@@ -1,0 +1,58 @@
+const station_header = "station,gravity_ugal\n"
+const leg_header = "leg,from,to,drift_ugal,tare_ugal\n"
+
+fn station_problem(text: Str) -> Text {
+  _ = read_stations(text) catch e { return e.message }
+  "accepted"
+}
+
+fn leg_problem(text: Str) -> Text {
+  _ = read_legs(text) catch e { return e.message }
+  "accepted"
+}
+
+test "columns are found by name, in a file as a spreadsheet or a script would write it" {
+  stations = read_stations(
+    "\u{feff}sigma, gravity_ugal, station\r\n1, -1.5e2, R1C2\r\n\r\n2,980480507.12349,\"BASE\"\r\n"
+  )
+  expect stations.size == 2 and stations["R1C2"] == -150 and stations["BASE"] == 980_480_507.123
+}
+
+test "legs are read with their ends" {
+  legs = read_legs("{leg_header}2,R1C2,BASE,1e-9,-43\n1,BASE,R1C2,2.5,0")
+  expect legs[1] == Leg { from: "BASE", to: "R1C2", drift: 2.5, tare: 0 }
+  expect legs[2] == Leg { from: "R1C2", to: "BASE", drift: 0, tare: -43 }
+}
+
+test "whole microgals are read exactly" (microgals: i32) {
+  expect read_stations("{station_header}BASE,0\nA,{microgals}\n")["A"] == Microgals(microgals)
+}
+
+test "a bad file of stations is refused, with the reason" {
+  expect station_problem(
+    each("", station_header, "{station_header}BASE,1\n", "{station_header}A,1\nB,2\n")
+  ) == "BASE and another station are needed"
+  expect station_problem("{station_header}BASE,1\nA,2\nA,2\n")
+    == "station A is listed twice, on line 4"
+  expect station_problem("{station_header}BASE,1\nA,{each("1.1e12", "-1e300", "nan", "inf")}\n")
+    == "a value must be from -1e12 to 1e12 microgals, on line 3"
+  expect station_problem("{station_header}BASE,1\nA,\n")
+    == "gravity_ugal: is empty, but must be a number, on line 3"
+  expect station_problem("station,gravity\nBASE,1\n")
+    == "gravity_ugal: there's no column with this name (no field matches 'gravity'), on line 2"
+  expect station_problem("{station_header}BASE,1\nA\n")
+    == "a row has a different number of cells than the header, on line 3"
+}
+
+test "a bad file of legs is refused, with the reason" {
+  expect leg_problem(leg_header) == "there are no legs"
+  expect leg_problem("{leg_header}1,A,B,0,0\n1,A,B,0,0\n") == "leg 1 is listed twice, on line 3"
+  expect leg_problem("{leg_header}1.5,A,B,0,0\n") == "leg: must be a whole number, on line 2"
+}
+
+test "a damaged file is read or refused, and never panics" (position: u16, new_byte: u8?) {
+  var bytes = copy "{leg_header}1,BASE,\"R1C2\",2.5e3,0\r\n2,R1C2,BASE,-3,40\n".bytes
+  index = Int(position) % bytes.size
+  if new_byte is some(byte) { bytes[index] = byte } else { bytes.truncate(index) }
+  expect not leg_problem(bytes.utf8_lossy()).is_empty()
+}
