@@ -5,10 +5,14 @@ import io
 import system
 import generator/dataset { Dataset }
 import generator/plan { Chance, Count, GridSize, Pattern, Plan, Spacing, Unworkable }
+import scoring/report
+import scoring/score
+import scoring/solution { Solution }
 
-// Makes gravity surveys whose true answer is known.
+// Makes gravity surveys whose true answer is known, and scores a reducer's answer.
 type Command =
   | generate(folder: cli.File, GenerateOptions)  // write readings and their truth to a new folder
+  | score(truth: cli.File, answer: cli.File)     // compare two folders' stations.csv and legs.csv
 
 data GenerateOptions {
   seed: u64,                                          // chooses the terrain, date, drift and tares
@@ -36,6 +40,7 @@ fn main() -> u8 {
   command = cli.read<Command>("gravsim") catch e { return cli.report(e) }
   match command {
     :generate(folder, options) => generate(folder.path(), options)
+    :score(truth, answer) => print_score(truth.path(), answer.path())
   }
 }
 
@@ -72,6 +77,34 @@ fn save(made: Dataset, folder: Path) {
     tree.add_folder(dataset.truth_folder)
     for file in dataset.File.all { tree.add_file(file.path, add => made.write(file, add)) }
   })
+}
+
+fn print_score(truth: Path, answer: Path) -> u8 {
+  scored = score.compare(load(truth), load(answer)) catch e {
+    return match e {
+      io.Error(error) => io.report(file_error, "gravsim: {error}")
+      BadFile(bad) =>
+        io.report(file_error, "gravsim: {bad.path}: {system.unquoted_line(bad.problem)}")
+      score.Mismatch(mismatch) =>
+        io.report(file_error, "gravsim: {system.unquoted_line(mismatch.message())}")
+    }
+  }
+
+  print(report.as_text(scored))
+}
+
+data BadFile { path: Path, problem: Text }
+
+fn load(folder: Path) -> Solution {
+  Solution {
+    stations: parse_file("{folder}/stations.csv", solution.read_stations),
+    legs: parse_file("{folder}/legs.csv", solution.read_legs),
+  }
+}
+
+fn parse_file<T: Owned>(path: Path, parse: fn(Str) -> T fails solution.Malformed) -> T {
+  text = io.read_text(path)
+  parse(text) catch e { fail BadFile { path, problem: e.message } }
 }
 
 fn print(text: Str) -> u8 {

@@ -140,3 +140,63 @@ test "generate sums up the survey" with scenarios {
     expect run_command("generate s --seed 7") == CommandResult { stdout: summary }
   })
 }
+
+test "the truth scored against itself has no error on any station or leg" with scenarios {
+  pattern = each(Pattern.all)
+  size = each("2x1", "4x3")
+  with_tool(() => {
+    run_cleanly("generate s --seed 9 --size {size} --pattern {pattern.name} --tare-chance 0.3")
+    stations = csv.decode<StationRow>(contents("s/truth/stations.csv"), ',')
+    legs = csv.decode<LegRow>(contents("s/truth/legs.csv"), ',')
+    result = run_command("score s/truth s/truth")
+    expect result.exit_code == 0 and result.stderr == ""
+
+    [station_table, leg_table, summary] =
+      result.stdout.split_text("\n\n").list() else panic("no tables")
+    station_errors = station_table.lines()[1..].map(line => line.words().get(3))
+    expect station_errors.size == stations.size and station_errors.all(error => error == "0.000")
+    leg_errors = leg_table.lines()[1..].map(line => (line.words().get(5), line.words().get(8)))
+    expect leg_errors.size == legs.size
+    expect leg_errors.all(((drift, tare)) => drift == "0.000" and tare == "0.000")
+    expect summary == """
+      error in uGal    rms  largest
+      stations       0.000    0.000
+      drift          0.000    0.000
+      tares          0.000    0.000
+      tares: {legs.count(leg => leg.tare_ugal != 0)} found, 0 missed, 0 spurious
+
+      """
+  })
+}
+
+// Makes the survey s, and copies its truth to the folder a, with one piece of text replaced.
+fn write_answer(from: Str, to: Str) {
+  run_cleanly("generate s --seed 7")
+  for name in ["stations.csv", "legs.csv"] {
+    write_file("a/{name}", contents("s/truth/{name}").replace(from, to))
+  }
+}
+
+test "a tare that the answer leaves out shows on its leg" with scenarios {
+  with_tool(() => {
+    write_answer("31,R4C6,R4C5,5,179", "31,R4C6,R4C5,5,0")
+    output = run_command("score s/truth a").stdout
+    expect output.contains(
+      "31  R4C6  R4C5      5   5.000  0.000   179    0.000  -179.000  missed\n"
+    )
+    expect output.ends_with("tares: 2 found, 1 missed, 0 spurious\n")
+  })
+}
+
+test "an answer that can't be scored is refused" with scenarios {
+  (from, to, message) = each(
+    ("31,R4C6,R4C5,5,179\n", "", "the answer leaves out leg 31"),
+    ("R4C5,5,179", "R4C5,5,big", "a/legs.csv: tare_ugal: must be a number, on line 32"),
+    ("BASE,980", "HOME,980", "a/stations.csv: BASE and another station are needed"),
+  )
+  with_tool(() => {
+    write_answer(from, to)
+    expect run_command("score s/truth a") == refusal(1, message)
+    expect run_command("score s a") == refusal(1, `"s/stations.csv": no such file or folder`)
+  })
+}

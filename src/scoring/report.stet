@@ -1,0 +1,99 @@
+// Sums up a score, and sets it out for a reader.
+pub module
+
+import unicode
+import ./score { Comparison, Score }
+import ./solution { Microgals, base }
+
+// Readings are in whole microgals, so anything less than this isn't taken for a tare.
+const smallest_tare: Microgals = 0.5
+
+type Verdict = found | missed | spurious
+
+// A tare is found if the answer is off by at most half of it. So a reducer gets no credit for the
+// wrong sign, or for smearing a tare over a whole loop.
+fn verdict(tare: Comparison) -> Verdict? {
+  if tare.truth != 0 {
+    if tare.error().abs() * 2 <= tare.truth.abs() { :found } else { :missed }
+  } else if tare.answer.abs() >= smallest_tare {
+    :spurious
+  } else {
+    none
+  }
+}
+
+data Errors { rms: Microgals, largest: Microgals }
+
+fn Errors.of(comparisons: [Comparison]) -> Errors {
+  sizes = comparisons.map(comparison => comparison.error().abs())
+  largest = sizes.max() else panic("a solution has a leg, and a station besides the base")
+  mean_square = sizes.sum(size => F64(size) * F64(size)) / F64(sizes.size)
+  rms = Microgals.from_float(mean_square.sqrt(), :half_even) else panic("it's at most `largest`")
+  Errors { rms, largest }
+}
+
+data Summary {
+  station_error: Errors,
+  drift_error: Errors,
+  tare_error: Errors,
+  tares_found: Int,
+  tares_missed: Int,
+  tares_spurious: Int,
+}
+
+fn Summary.of(score: Score) -> Summary {
+  // The base's error is 0 by definition, and would flatter the average.
+  surveyed = score.stations.filter(station => station.name != base)
+  verdicts = score.legs.filter_map(leg => verdict(leg.tare))
+  Summary {
+    station_error: Errors.of(surveyed.map(station => station.gravity)),
+    drift_error: Errors.of(score.legs.map(leg => leg.drift)),
+    tare_error: Errors.of(score.legs.map(leg => leg.tare)),
+    tares_found: verdicts.count(each_verdict => each_verdict is :found),
+    tares_missed: verdicts.count(each_verdict => each_verdict is :missed),
+    tares_spurious: verdicts.count(each_verdict => each_verdict is :spurious),
+  }
+}
+
+// The summary comes last, where it stays in sight in a terminal.
+pub fn as_text(score: Score) -> Text {
+  "{station_table(score)}\n{leg_table(score)}\n{summary_table(Summary.of(score))}"
+}
+
+fn station_table(score: Score) -> Text {
+  var rows: List<List<Text>> = [["station", "gravity", "answer", "error"]]
+  for station in score.stations { rows.push([station.name] + cells(station.gravity)) }
+  unicode.format_table(rows, [:left, :right, :right, :right])
+}
+
+fn leg_table(score: Score) -> Text {
+  var rows: List<List<Text>> = [
+    ["leg", "from", "to", "drift", "answer", "error", "tare", "answer", "error"],
+  ]
+  for leg in score.legs {
+    var row: List<Text> = ["{leg.number}", leg.from, leg.to]
+    row += cells(leg.drift) + cells(leg.tare)
+    if verdict(leg.tare) is some(outcome) { row.push(outcome.name) }
+    rows.push(row)
+  }
+
+  unicode.format_table(rows, [:right, :left, :left, :right, :right, :right, :right, :right, :right])
+}
+
+fn summary_table(summary: Summary) -> Text {
+  rows: List<List<Text>> = [
+    ["error in uGal", "rms", "largest"],
+    summary.station_error.row("stations"),
+    summary.drift_error.row("drift"),
+    summary.tare_error.row("tares"),
+  ]
+  unicode.format_table(rows, [:left, :right, :right])
+    + "tares: {summary.tares_found} found, {summary.tares_missed} missed, "
+    + "{summary.tares_spurious} spurious\n"
+}
+
+fn Errors.row(self, label: Str) -> List<Text> { [label, "{@rms}", "{@largest}"] }
+
+fn cells(comparison: Comparison) -> List<Text> {
+  ["{comparison.truth}".without_trailing_zeros(), "{comparison.answer}", "{comparison.error()}"]
+}
