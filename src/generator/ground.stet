@@ -61,11 +61,8 @@ pub fn Ground.new(plan: Plan, edit rng: random.Rng) -> Ground {
   Ground { hills, relief, bodies }
 }
 
-// Stations are numbered along each row and back along the next, so that neighbours are adjacent.
 pub fn Ground.station(self, plan: Plan, index: Size) -> Station {
-  row = index / plan.size.columns
-  along = index % plan.size.columns
-  column = if row % 2 == 0 { along } else { plan.size.columns - 1 - along }
+  (column, row) = route.cell(plan.size, index)
   east: Metres = plan.spacing * column
   north: Metres = plan.spacing * row
 
@@ -81,10 +78,6 @@ pub fn Ground.station(self, plan: Plan, index: Size) -> Station {
 
   name = if index == route.base { "BASE" } else { "R{row + 1}C{column + 1}" }
   Station { name, east, north, elevation, latitude, longitude, signal: whole_microgals(gravity) }
-}
-
-pub fn Station.distance_to(self, other: Station) -> F64 {
-  F64(other.east - @east).hypot(F64(other.north - @north))
 }
 
 pub fn whole_microgals(microgals: F64) -> Int {

@@ -1,7 +1,14 @@
 // The order in which the meter visits the stations, which are numbered from 0.
-import ./plan { Count, Pattern }
+import ./plan { Count, GridSize, Pattern }
 
 pub const base = 0
+
+// Returns a station's column and row. The numbers run along each row and back along the next, so
+// that consecutive stations are neighbours.
+pub fn cell(size: GridSize, station: Size) -> (Int, Int) {
+  (row, along) = (station / size.columns, station % size.columns)
+  (if row % 2 == 0 { along } else { size.columns - 1 - along }, row)
+}
 
 // Returns the station of each occupation. Each loop covers the next `per_loop` stations.
 pub fn stops(station_count: Size, per_loop: Count, pattern: Pattern) -> List<Size> {

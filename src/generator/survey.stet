@@ -65,11 +65,12 @@ pub fn Survey.new(plan: Plan) -> Survey {
 
   var ground_rng = Stream.ground.open(plan), timetable_rng = Stream.timetable.open(plan)
   var drift_rng = Stream.drift.open(plan), tare_rng = Stream.tares.open(plan)
-  ground = Ground.new(plan, edit ground_rng)
   station_count = plan.size.columns * plan.size.rows
-  stations = List.filled_by(station_count, index => ground.station(plan, index))
   stops = route.stops(station_count, plan.stations_per_loop, plan.pattern)
-  arrivals = timetable.arrivals(stations, stops, plan.readings_per_occupation, edit timetable_rng)
+  arrivals = timetable.arrivals(plan, stops, edit timetable_rng)
+
+  ground = Ground.new(plan, edit ground_rng)
+  stations = List.filled_by(station_count, index => ground.station(plan, index))
   drift = Drift.new(edit drift_rng)
   leg_tares =
     List.filled_by(stops.size - 1, _ => meter.tare_on_leg(plan.tare_chance, edit tare_rng))

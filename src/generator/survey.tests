@@ -19,7 +19,8 @@ test "a leg takes time, and more for a longer way" (small: SmallPlan) {
   for leg in 0..survey.leg_tares.size {
     (from, to) = (survey.occupations[leg], survey.occupations[leg + 1])
     taken = to.readings[0].at - from.readings[from.readings.size - 1].at
-    metres = survey.stations[from.station].distance_to(survey.stations[to.station])
+    (a, b) = (survey.stations[from.station], survey.stations[to.station])
+    metres = F64(b.east - a.east).hypot(F64(b.north - a.north))
     expect taken.float_seconds() >= 120.0 + metres / 12.0
   }
 }

@@ -1,7 +1,7 @@
 // When each occupation begins. The crew works around the clock.
 import random
-import ./ground { Station }
 import ./plan { Plan, Unworkable }
+import ./route
 
 pub const reading_interval = 1m
 
@@ -14,34 +14,36 @@ const earliest_start = Moment.from_ms(1_735_714_800_000)  // 07:00 UTC on 1 Janu
 const tide_model_end = Moment.from_ms(4_102_444_800_000)  // The start of 2100.
 
 // Returns true if the plan would outlast the tide model even with no travel. That's known at once,
-// whereas `arrivals` needs all of the stations in memory.
+// whereas `arrivals` needs the whole route in memory.
 pub fn is_hopeless(plan: Plan) -> Bool {
-  readings = F64(plan.size.columns) * F64(plan.size.rows) * F64(plan.readings_per_occupation)
-  readings > F64((tide_model_end - earliest_start).seconds() / reading_interval.seconds())
+  reading_seconds = F64(plan.readings_per_occupation) * reading_interval.float_seconds()
+  seconds = F64(plan.size.columns) * F64(plan.size.rows) * (F64(setup_seconds) + reading_seconds)
+  seconds > (tide_model_end - earliest_start).float_seconds()
 }
 
 // Returns the time of the first reading at each stop.
-pub fn arrivals(
-  stations: [Station],
-  stops: [Size],
-  readings: Int,
-  edit rng: random.Rng,
-) -> List<Moment> {
+pub fn arrivals(plan: Plan, stops: [Size], edit rng: random.Rng) -> List<Moment> {
   claim if succeeds { result.size == stops.size }
 
   var arrivals = List<Moment>(), now = earliest_start + 24h * rng.below(365)
   for index, stop in stops {
     if index > 0 {
-      now += travel_time(stations[stops[index - 1]].distance_to(stations[stop]))
+      now += travel_time(distance(plan, stops[index - 1], stop))
       now += 1s * rng.between(setup_seconds, 2 * setup_seconds)
     }
 
     arrivals.push(now)
-    now += reading_interval * readings
+    now += reading_interval * plan.readings_per_occupation
     if now > tide_model_end { fail Unworkable.too_long }
   }
 
   arrivals
+}
+
+fn distance(plan: Plan, from: Size, to: Size) -> F64 {
+  ((column, row), (next_column, next_row)) =
+    (route.cell(plan.size, from), route.cell(plan.size, to))
+  F64(plan.spacing * (next_column - column)).hypot(F64(plan.spacing * (next_row - row)))
 }
 
 // The crew walks or drives, whichever is quicker.
