@@ -38,15 +38,16 @@ fn standard_deviation(survey: Survey) -> Parts {
 }
 
 pub fn describe(survey: Survey) -> Text {
-  readings = survey.occupations.sum(visit => visit.readings.size)
+  readings = survey.occupations.sum(visit => visit.readings.size).with_commas()
+  stations = survey.stations.size.with_commas()
   tares = survey.leg_tares.count(tare => tare != 0).with_noun("tare", "tares")
   first = survey.occupations[0].readings[0]
   last = survey.occupations.last()?.readings.last() else panic("a survey has readings")
   hours = (last.at - first.at).float_seconds() / 3600.0
   spread = standard_deviation(survey).map(x => x.round())
   """
-    {readings} readings at {survey.stations.size} stations, over {hours.to_fixed(1)} hours from {time.date(first.at)}
-    {tares} on {survey.leg_tares.size} legs
+    {readings} readings at {stations} stations, over {hours.to_fixed(1)} hours from {time.date(first.at)}
+    {tares} on {survey.leg_tares.size.with_commas()} legs
     standard deviation in uGal: signal {spread.signal}, tide {spread.tide}, drift {spread.drift}, tares {spread.tares}
 
     """
