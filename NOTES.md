@@ -5,6 +5,11 @@
   legs.csv, in the same form as the truth's, so that the truth is itself a valid answer.
 - The spec doesn't say what a loop plan is. Here it's how many stations a loop covers, the pattern
   in which they're visited, and how many readings are taken at each visit.
+- The spec gives no limits, but the physical model has two, and a plan beyond them is refused. A
+  grid is at most 1000 km along a side, since the map is flat. A survey ends before 2100, which is
+  as far as the tide has been checked.
+- "Terrain signal" is taken to be all of a station's gravity, including normal gravity, so readings
+  are near 980,000,000 µGal and a student can carry on to a Bouguer anomaly.
 
 ## Rules that must always hold
 1. Every reading, in whole microgals, is exactly its station's signal plus the tide, the drift and
@@ -16,3 +21,20 @@
 5. The truth scored against itself has zero error on every station and leg, and a wrong or
    incomplete answer never does.
 6. The readings and the truth that I get belong together, and making them never destroys my files.
+
+## Other rules
+- `generate` makes a new folder, or takes the place of an empty one. Its parent has to exist, and it
+  can't be named as `.`.
+- A survey has at least two stations, and the spacing is in whole millimetres.
+- The base is the grid's south-west corner, at 45°N 7°E. R2C5 is in the second row from the south
+  and the fifth column from the west. The route runs along each row and back along the next.
+- A survey starts at 07:00 UTC on a day in 2025 that the seed chooses, and goes on with no breaks
+  for the night. The crew walks or drives, and takes one to two minutes to level the meter.
+- The occupation of the base that closes one loop also opens the next.
+- The hills and the buried bodies are in proportion to the grid, and every body is below the ground.
+- With the same seed, size and spacing, another loop plan surveys the same ground. A higher
+  `--tare-chance` keeps the tares of a lower one, and changes nothing else.
+- An answer's values are rounded to 0.001 µGal, and have to be within ±10¹² µGal.
+- An answer is refused if it repeats, leaves out or adds a station or a leg, or gives a leg other
+  ends than the survey's.
+- The base is left out of the stations' RMS error, since its error is always 0.
