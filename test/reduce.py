@@ -97,10 +97,12 @@ def check_recovery(readings):
     assert all(float(line.split()[2]) < 4 for line in summary[:3])
 
 
-def check_parts(readings):
+def check_parts(folder):
     """Each reading's tide and signal follow from the place and time that are printed beside it."""
-    bodies = [list(map(float, body.values())) for body in read("survey/truth/bodies.csv")]
-    for row, parts in zip(readings, read("survey/truth/parts.csv")):
+    bodies = [list(map(float, body.values())) for body in read(f"{folder}/truth/bodies.csv")]
+    readings, all_parts = read(f"{folder}/readings.csv"), read(f"{folder}/truth/parts.csv")
+    assert len(readings) == len(all_parts) > 0
+    for row, parts in zip(readings, all_parts):
         assert abs(int(parts["tide_ugal"]) - tide(row)) < 6, row
 
         east, north, elevation = (float(row[name]) for name in ("east_m", "north_m", "elevation_m"))
@@ -114,6 +116,16 @@ def check_parts(readings):
 
 
 gravsim("generate survey --seed 7 --pattern step")
-survey_readings = read("survey/readings.csv")
-check_recovery(survey_readings)
-check_parts(survey_readings)
+check_recovery(read("survey/readings.csv"))
+check_parts("survey")
+
+# On a wide grid, the tide and normal gravity differ from one station to the next.
+for name, options in [
+    ("widest", "--seed 1 --size 6x6 --spacing 200000"),
+    ("west_to_east", "--seed 2 --size 21x1 --spacing 50000 --pattern ladder"),
+    ("south_to_north", "--seed 3 --size 1x21 --spacing 50000 --pattern step"),
+    ("regional", "--seed 4 --size 12x9 --spacing 5000"),
+    ("indoors", "--seed 5 --size 5x5 --spacing 0.5"),
+]:
+    gravsim(f"generate {name} {options}")
+    check_parts(name)
