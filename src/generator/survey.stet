@@ -21,6 +21,7 @@ pub type Survey {
   pub readonly stations: List<Station>,
   pub readonly occupations: List<Occupation>,
   pub readonly leg_tares: List<Int>,
+  pub readonly drift: Drift,
 }
   claim @leg_tares.size + 1 == @occupations.size
   claim every visit in @occupations { visit.station < @stations.size and visit.readings.size > 0 }
@@ -31,6 +32,18 @@ pub type Survey {
         and reading.signal == @stations[visit.station].signal
     }
   }
+  // A reading has the earth tide of its own place and time.
+  claim every visit in @occupations {
+    every reading in visit.readings {
+      reading.tide == tide_at(@stations[visit.station], reading.at)
+    }
+  }
+  // All the readings lie on one drift curve, which starts at the first of them.
+  claim every visit in @occupations {
+    every reading in visit.readings {
+      reading.drift == @drift.after(reading.at - @occupations[0].readings[0].at)
+    }
+  }
   // A reading has the tares of the legs before its occupation, and no others.
   claim every index, visit in @occupations {
     every reading in visit.readings { reading.tares == @leg_tares[..index].sum() }
@@ -39,6 +52,12 @@ pub type Survey {
   claim every leg in 0..@leg_tares.size {
     @occupations[leg].station != @occupations[leg + 1].station
   }
+
+spec fn tide_at(station: Station, at: Moment) -> Int {
+  opaque
+
+  tide.gravity_change(at, station.latitude, station.longitude).round().to_int() else 0
+}
 
 // Each source of chance has its own stream, so that changing one option leaves the others alone.
 // A stream is numbered by its position here, so reordering these would change every survey.
@@ -83,6 +102,17 @@ pub fn Survey.new(plan: Plan) -> Survey {
       every reading in visit.readings { reading.tares == leg_tares[..earlier].sum() }
     }
 
+    invariant every visit in occupations {
+      every reading in visit.readings {
+        reading.tide == tide_at(stations[visit.station], reading.at)
+      }
+    }
+
+    invariant if index > 0 { occupations[0].readings[0].at == arrivals[0] }
+    invariant every visit in occupations {
+      every reading in visit.readings { reading.drift == drift.after(reading.at - arrivals[0]) }
+    }
+
     readings = List.filled_by(plan.readings_per_occupation, number => {
       at = arrivals[index] + timetable.reading_interval * number
       read_meter(stations[stop], at, drift.after(at - arrivals[0]), tares)
@@ -98,18 +128,20 @@ pub fn Survey.new(plan: Plan) -> Survey {
     any visit in occupations { visit.station == station }
   }
 
-  Survey { bodies: ground.bodies, stations, occupations, leg_tares }
+  Survey { bodies: ground.bodies, stations, occupations, leg_tares, drift }
 }
 
 // Each part is rounded before they're added, so that the whole numbers add up exactly.
 fn read_meter(station: Station, at: Moment, drift: Int, tares: Int) -> Reading {
+  claim result.tide == tide_at(station, at)
+
   signal = station.signal
   earth_tide = whole_microgals(tide.gravity_change(at, station.latitude, station.longitude))
   Reading { at, signal, tide: earth_tide, drift, tares, value: signal + earth_tide + drift + tares }
 }
 
-// Nothing jumps while the meter stands still: once the tide and the drift are taken off, any two
-// readings of one occupation are the same.
+// Nothing jumps while the meter stands still: once the tide model and the drift curve are taken
+// off, any two readings of one occupation are the same, whatever parts were booked for them.
 pub proof fn no_tare_during_an_occupation(survey: Survey, visit: Size, first: Size, second: Size) {
   require visit < survey.occupations.size
   require first < survey.occupations[visit].readings.size
@@ -117,5 +149,9 @@ pub proof fn no_tare_during_an_occupation(survey: Survey, visit: Size, first: Si
 
   spec a = survey.occupations[visit].readings[first]
   spec b = survey.occupations[visit].readings[second]
+  spec station = survey.stations[survey.occupations[visit].station]
+  spec start = survey.occupations[0].readings[0].at
   claim a.value - a.tide - a.drift == b.value - b.tide - b.drift
+  claim a.value - tide_at(station, a.at) - survey.drift.after(a.at - start)
+    == b.value - tide_at(station, b.at) - survey.drift.after(b.at - start)
 }
