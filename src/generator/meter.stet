@@ -46,6 +46,20 @@ test "drift starts at 0, and is slow enough never to look like a tare" (seed: u6
   }
 }
 
+type SurveyDay = Int where 0 <= it <= 75 * 366
+
+test "drift stays as slow on any later day, and keeps its rate" (seed: u64, day: SurveyDay) {
+  var rng = random.new(seed)
+  drift = Drift.new(edit rng)
+  for minute in 0..1440 {
+    elapsed = 24h * day + 1m * minute
+    expect (drift.after(elapsed + 1m) - drift.after(elapsed)).abs() <= 2
+  }
+
+  // The wander is within 25 µGal of the line at each end.
+  expect 10 * 24 * day - 50 <= drift.after(24h * day).abs() <= 40 * 24 * day + 50
+}
+
 test "tares come as often as asked, in both directions" {
   var rng = random.new(3)
   tares = List.filled_by(10_000, _ => tare_on_leg(0.1, edit rng))

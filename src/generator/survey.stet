@@ -9,11 +9,21 @@ import ./timetable
 
 const max_side_metres = 1_000_000.0
 
+// The tide and the drift move a standing meter by up to 4 µGal a minute, and a tare is at least 20.
+const max_step_at_rest = 10
+
 // Everything but the time is in whole µGal. `tares` is the total of all the tares so far.
 pub data Reading { at: Moment, signal: Int, tide: Int, drift: Int, tares: Int, value: Int }
 
-// One visit to a station, which is given by its position in `Survey.stations`.
-pub data Occupation { station: Size, readings: List<Reading> }
+// One visit to a station, which is given by its position in `Survey.stations`. No proof covers the
+// shape of the tide or of the drift curve, so a jump in either is caught here, as the program runs.
+pub data Occupation { station: Size, readings: List<Reading> } where has_no_jump(readings)
+
+fn has_no_jump(readings: [Reading]) -> Bool {
+  every index in 1..readings.size {
+    (i128(readings[index].value) - i128(readings[index - 1].value)).abs() <= max_step_at_rest
+  }
+}
 
 // Leg n carries the meter from occupation n to occupation n + 1, and `leg_tares[n]` is its tare.
 pub type Survey {

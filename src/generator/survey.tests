@@ -14,6 +14,23 @@ test "an occupation has the readings asked for, a minute apart, with no jump" (s
   }
 }
 
+test "the smallest tare would be caught within an occupation, even against the tide and drift" {
+  var readings = copy Survey.new(sample_plan).occupations[0].readings
+  expect has_no_jump(readings)
+  jump = each(16, -16)
+  for edit reading in readings[each(1, 2)..] { reading.value += jump }
+  expect not has_no_jump(readings)
+}
+
+test "a meter that stands for a month never moves more than 4 µGal in a minute" {
+  size = GridSize { columns: 2, rows: 1 }
+  plan = Plan { ..sample_plan, seed: each(1, 2), size, readings_per_occupation: 30 * 24 * 60 }
+  for visit in Survey.new(plan).occupations {
+    values = visit.readings.map(reading => reading.value)
+    expect every index in 1..values.size { (values[index] - values[index - 1]).abs() <= 4 }
+  }
+}
+
 test "a leg takes time, and more for a longer way" (small: SmallPlan) {
   survey = Survey.new(small.plan())
   for leg in 0..survey.leg_tares.size {
