@@ -10,6 +10,18 @@ pub fn cell(size: GridSize, station: Size) -> (Int, Int) {
   (if row % 2 == 0 { along } else { size.columns - 1 - along }, row)
 }
 
+// The loop that covers a station other than the base. Loops are numbered from 0.
+spec fn loop_of(station: Int, per_loop: Count) -> Int { (station - 1) / per_loop }
+
+// No leg goes straight from one loop to another, so the way between them is through the base.
+pub spec fn returns_after_each_loop(stops: [Size], per_loop: Count) -> Bool {
+  every leg in 1..stops.size {
+    stops[leg - 1] == base
+      or stops[leg] == base
+      or loop_of(stops[leg - 1], per_loop) == loop_of(stops[leg], per_loop)
+  }
+}
+
 // Returns the station of each occupation. Each loop covers the next `per_loop` stations.
 pub fn stops(station_count: Size, per_loop: Count, pattern: Pattern) -> List<Size> {
   require station_count >= 2
@@ -21,8 +33,31 @@ pub fn stops(station_count: Size, per_loop: Count, pattern: Pattern) -> List<Siz
   // Every leg is a real move, so there's no leg on which the meter stays where it is.
   claim every leg in 1..result.size { result[leg - 1] != result[leg] }
 
+  claim returns_after_each_loop(result, per_loop)
+
+  // It returns no more often than that, apart from the step pattern's first tie in each loop.
+  claim result.count_of(base)
+    == 1 + (loop_of(station_count - 1, per_loop) + 1) * if pattern is :step { 2 } else { 1 }
+
   var stops: List<Size> = [base], first_in_loop = 1
+  spec var loops_done = 0
   for station in 1..station_count {
+    invariant 1 <= first_in_loop <= station and station - first_in_loop < per_loop
+    invariant if station < station_count { first_in_loop == loops_done * per_loop + 1 }
+    invariant if station == station_count { loops_done == loop_of(station - 1, per_loop) + 1 }
+    invariant if station == station_count { first_in_loop == station }
+    invariant stops.size > 0
+    invariant stops[stops.size - 1] == if station == first_in_loop { base } else { station - 1 }
+    invariant stops.count_of(base)
+      == 1
+        + loops_done
+        + if pattern is :step {
+          loops_done + if station == first_in_loop { 0 } else { 1 }
+        } else {
+          0
+        }
+
+    prove every member in first_in_loop..=station { loop_of(member, per_loop) == loops_done }
     previous = stops[stops.size - 1]
     stops.push(station)
     if pattern is :step {
@@ -37,8 +72,22 @@ pub fn stops(station_count: Size, per_loop: Count, pattern: Pattern) -> List<Siz
 
       stops.push(base)
       first_in_loop = station + 1
+      spec loops_done += 1
     }
   }
 
   stops
+}
+
+// The meter is never away from the base for more stations than were asked for: the numbers of any
+// two stations on one trip are less than `per_loop` apart.
+pub proof fn no_trip_is_too_long(stops: [Size], per_loop: Count, first: Size, last: Size) {
+  require returns_after_each_loop(stops, per_loop)
+  require first <= last < stops.size
+  require every stop in first..=last { stops[stop] != base }
+
+  claim loop_of(stops[first], per_loop) == loop_of(stops[last], per_loop)
+  claim (stops[first] - stops[last]).abs() < per_loop
+
+  if first < last { no_trip_is_too_long(stops, per_loop, first, last - 1) }
 }

@@ -88,6 +88,19 @@ pub fn Survey.new(plan: Plan) -> Survey {
     }
   }
 
+  claim if succeeds {
+    route.returns_after_each_loop(
+      result.occupations.map(visit => visit.station),
+      plan.stations_per_loop,
+    )
+  }
+
+  // The walk is the plan's route, so all that's claimed of that holds here too.
+  claim if succeeds {
+    result.occupations.map(visit => visit.station)
+      == route.stops(result.stations.size, plan.stations_per_loop, plan.pattern)
+  }
+
   longest_side = F64(max(plan.size.columns, plan.size.rows) - 1) * F64(plan.spacing)
   if longest_side > max_side_metres { fail Unworkable.too_wide }
   if timetable.is_hopeless(plan) { fail Unworkable.too_long }
@@ -134,6 +147,7 @@ pub fn Survey.new(plan: Plan) -> Survey {
 
   prove occupations.size == stops.size
   prove every index in 0..stops.size { occupations[index].station == stops[index] }
+  prove occupations.map(visit => visit.station) == stops
   prove every station in 0..station_count {
     any visit in occupations { visit.station == station }
   }
