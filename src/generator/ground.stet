@@ -34,6 +34,11 @@ pub data Station {
   signal: Int,  // µGal
 }
 
+pub spec fn Station.is_in_place(self, plan: Plan, index: Size) -> Bool {
+  (column, row) = route.cell(plan.size, index)
+  @east == plan.spacing * column and @north == plan.spacing * row
+}
+
 pub type Ground { hills: perlin.Noise, relief: F64, pub readonly bodies: List<Body> }
 
 // The hills and the bodies are in proportion to the survey, so that it shows both at any scale.
@@ -62,6 +67,8 @@ pub fn Ground.new(plan: Plan, edit rng: random.Rng) -> Ground {
 }
 
 pub fn Ground.station(self, plan: Plan, index: Size) -> Station {
+  claim result.is_in_place(plan, index)
+
   (column, row) = route.cell(plan.size, index)
   east: Metres = plan.spacing * column
   north: Metres = plan.spacing * row

@@ -10,6 +10,16 @@ pub fn cell(size: GridSize, station: Size) -> (Int, Int) {
   (if row % 2 == 0 { along } else { size.columns - 1 - along }, row)
 }
 
+// Visiting every number misses no place on the grid.
+pub proof fn every_cell_has_a_station(size: GridSize, column: Size, row: Size) {
+  require size.columns * size.rows <= Size.largest()
+  require column < size.columns and row < size.rows
+
+  spec along = if row % 2 == 0 { column } else { size.columns - 1 - column }
+  spec station = row * size.columns + along
+  claim station < size.columns * size.rows and cell(size, station) == (column, row)
+}
+
 // The loop that covers a station other than the base. Loops are numbered from 0.
 spec fn loop_of(station: Int, per_loop: Count) -> Int { (station - 1) / per_loop }
 

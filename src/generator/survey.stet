@@ -78,6 +78,10 @@ fn Stream.open(self, plan: Plan) -> random.Rng { random.stream(plan.seed, Int(se
 pub fn Survey.new(plan: Plan) -> Survey {
   claim if succeeds { result.stations.size == plan.size.columns * plan.size.rows }
   claim if succeeds {
+    every index, station in result.stations { station.is_in_place(plan, index) }
+  }
+
+  claim if succeeds {
     result.occupations[0].station == route.base
       and result.occupations[result.occupations.size - 1].station == route.base
   }
