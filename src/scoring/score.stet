@@ -5,7 +5,11 @@ import ./solution { Microgals, Solution, Value, base }
 
 pub data Comparison { truth: Microgals, answer: Microgals }
 
-pub fn Comparison.error(self) -> Microgals { @answer - @truth }
+pub fn Comparison.error(self) -> Microgals {
+  claim @truth + result == @answer
+
+  @answer - @truth
+}
 
 // Gravity is relative to the base, since a survey only measures differences.
 pub data StationScore { name: Text, gravity: Comparison }
@@ -57,11 +61,44 @@ spec fn has_no_error(score: Score) -> Bool {
     and every leg in score.legs { leg.drift.error() == 0 and leg.tare.error() == 0 }
 }
 
+spec fn StationScore.is_of(self, name: Text, truth: Solution, answer: Solution) -> Bool {
+  @name == name
+    and truth.stations.get(name) is some(value)
+    and answer.stations.get(name) is some(answered)
+    and @gravity.truth == value - truth.stations[base]
+    and @gravity.answer == answered - answer.stations[base]
+}
+
+spec fn LegScore.is_of(self, number: Int, truth: Solution, answer: Solution) -> Bool {
+  @number == number
+    and truth.legs.get(number) is some(leg)
+    and answer.legs.get(number) is some(answered)
+    and @from == leg.from
+    and @to == leg.to
+    and @drift.truth == leg.drift
+    and @drift.answer == answered.drift
+    and @tare.truth == leg.tare
+    and @tare.answer == answered.tare
+}
+
 pub fn compare(truth: Solution, answer: Solution) -> Score fails Mismatch {
   claim never panics
   claim succeeds == is_same_survey(truth, answer)
   claim if succeeds {
     result.stations.size == truth.stations.size and result.legs.size == truth.legs.size
+  }
+
+  // Each row has its own station's or leg's name and values, and the rows are in the truth's order.
+  claim if succeeds {
+    every index, entry in truth.stations.entry_list() {
+      result.stations[index].is_of(entry.key, truth, answer)
+    }
+  }
+
+  claim if succeeds {
+    every index, entry in truth.legs.entry_list() {
+      result.legs[index].is_of(entry.key, truth, answer)
+    }
   }
 
   // Only a right answer has no error.
