@@ -13,6 +13,14 @@ type Verdict = found | missed | spurious
 // A tare is found if the answer is off by at most half of it. So a reducer gets no credit for the
 // wrong sign, or for smearing a tare over a whole loop.
 fn verdict(tare: Comparison) -> Verdict? {
+  claim (result is some(:found) | some(:missed)) == (tare.truth != 0)
+
+  // A right answer is never marked down, and one with no tare or the wrong sign gets no credit.
+  claim if tare.answer == tare.truth { result is some(:found) | none }
+  claim if result is some(:found) {
+    if tare.truth > 0 { tare.answer > 0 } else { tare.answer < 0 }
+  }
+
   if tare.truth != 0 {
     if tare.error().abs() * 2 <= tare.truth.abs() { :found } else { :missed }
   } else if tare.answer.abs() >= smallest_tare {
@@ -24,7 +32,14 @@ fn verdict(tare: Comparison) -> Verdict? {
 
 data Errors { rms: Microgals, largest: Microgals }
 
+spec fn is_largest_error(largest: Microgals, comparisons: [Comparison]) -> Bool {
+  (every each_one in comparisons { (each_one.answer - each_one.truth).abs() <= largest })
+    and any each_one in comparisons { (each_one.answer - each_one.truth).abs() == largest }
+}
+
 fn Errors.of(comparisons: [Comparison]) -> Errors {
+  claim is_largest_error(result.largest, comparisons)
+
   sizes = comparisons.map(comparison => comparison.error().abs())
   largest = sizes.max() else panic("a solution has a leg, and a station besides the base")
   mean_square = sizes.sum(size => F64(size) * F64(size)) / F64(sizes.size)
@@ -42,16 +57,28 @@ data Summary {
 }
 
 fn Summary.of(score: Score) -> Summary {
+  // No error is hidden by the summary, and none is made up.
+  claim (result.station_error.largest == 0)
+    == every station in score.stations { station.name == base or station.gravity.error() == 0 }
+  claim is_largest_error(
+    result.station_error.largest,
+    score.stations.filter(station => station.name != base).map(station => station.gravity),
+  )
+  claim is_largest_error(result.drift_error.largest, score.legs.map(leg => leg.drift))
+  claim is_largest_error(result.tare_error.largest, score.legs.map(leg => leg.tare))
+
+  // Every true tare is counted once.
+  claim result.tares_found + result.tares_missed == score.legs.count(leg => leg.tare.truth != 0)
+
   // The base's error is 0 by definition, and would flatter the average.
   surveyed = score.stations.filter(station => station.name != base)
-  verdicts = score.legs.filter_map(leg => verdict(leg.tare))
   Summary {
     station_error: Errors.of(surveyed.map(station => station.gravity)),
     drift_error: Errors.of(score.legs.map(leg => leg.drift)),
     tare_error: Errors.of(score.legs.map(leg => leg.tare)),
-    tares_found: verdicts.count(each_verdict => each_verdict is :found),
-    tares_missed: verdicts.count(each_verdict => each_verdict is :missed),
-    tares_spurious: verdicts.count(each_verdict => each_verdict is :spurious),
+    tares_found: score.legs.count(leg => verdict(leg.tare) is some(:found)),
+    tares_missed: score.legs.count(leg => verdict(leg.tare) is some(:missed)),
+    tares_spurious: score.legs.count(leg => verdict(leg.tare) is some(:spurious)),
   }
 }
 
