@@ -36,6 +36,19 @@ GenerateOptions is cli.Cli {
 const file_error: u8 = 1
 const usage_error: u8 = 2
 
+// A run changes files in one way only: it saves at most one new folder, and never asks for that to
+// replace what's there.
+claim never uses files except [
+  io.read_text,
+  file_trees.save_tree_with,
+  file_trees.TreeWriter.add_folder,
+  file_trees.TreeWriter.add_file,
+]
+
+claim before file_trees.save_tree_with(_, options, _) {
+  not options.replace_target and not file_trees.save_tree_with called
+}
+
 fn main() -> u8 {
   command = cli.read<Command>("gravsim") catch e { return cli.report(e) }
   match command {
@@ -45,6 +58,8 @@ fn main() -> u8 {
 }
 
 fn generate(folder: Path, options: GenerateOptions) -> u8 {
+  claim if result == 0 { file_trees.save_tree_with returned _ }
+
   made = Dataset.new(options.plan()) catch e {
     return io.report(usage_error, "gravsim: {e.message}")
   }
@@ -80,6 +95,8 @@ fn save(made: Dataset, folder: Path) {
 }
 
 fn print_score(truth: Path, answer: Path) -> u8 {
+  claim never uses files except [io.read_text]
+
   scored = score.compare(load(truth), load(answer)) catch e {
     return match e {
       io.Error(error) => io.report(file_error, "gravsim: {error}")

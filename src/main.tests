@@ -86,6 +86,24 @@ test "the same seed and options give the same files, and the truth records them"
   })
 }
 
+test "each option reaches the survey, and the defaults are the README's" with scenarios {
+  given =
+    "--seed 4 --size 3x2 --spacing 2.500 --loop 4 --pattern ladder --readings 5 --tare-chance 1"
+  with_tool(() => {
+    run_cleanly("generate given {given}")
+    expect contents("given/truth/options.txt") == "{given}\n"
+    readings = csv.decode<ReadingRow>(contents("given/readings.csv"), ',')
+    expect readings.size == 11 * 5
+    expect readings.filter(row => row.reading % 5 == 1).map(row => row.station).join(" ")
+      == "BASE R1C2 R1C3 R2C3 R2C2 R2C3 R1C3 R1C2 BASE R2C1 BASE"
+
+    run_cleanly("generate plain --seed 4")
+    expect contents("plain/truth/options.txt")
+      == "--seed 4 --size 8x6 --spacing 100.000 --loop 6 --pattern circuit --readings 3"
+        + " --tare-chance 0.05\n"
+  })
+}
+
 test "generate never writes over anything" with scenarios {
   with_tool(() => {
     run_cleanly("generate s --seed 1")
@@ -96,6 +114,24 @@ test "generate never writes over anything" with scenarios {
     write_file("notes", "mine")
     expect run_command("generate notes --seed 2") == refusal(1, `"notes": it already exists`)
     expect contents("notes") == "mine"
+  })
+}
+
+test "a folder with any file of mine in it is left as it is" with scenarios {
+  mine = each("s/notes.txt", "s/.hidden", "s/truth/legs.csv", "s/deep/down/notes.txt")
+  with_tool(() => {
+    write_file(mine, "mine")
+    expect run_command("generate s --seed 1") == refusal(1, `"s": it already exists`)
+    expect contents(mine) == "mine" and read_file("s/readings.csv") is none
+  })
+}
+
+test "a survey's folder needs a parent and a name" with scenarios {
+  with_tool(() => {
+    expect run_command("generate no/s --seed 1") == refusal(1, `"no/s": no such file or folder`)
+    expect run_command("generate . --seed 1")
+      == refusal(1, `".": the path or the operation is invalid`)
+    expect read_file("no/s/readings.csv") is none and read_file("readings.csv") is none
   })
 }
 
