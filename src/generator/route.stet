@@ -32,6 +32,11 @@ pub spec fn returns_after_each_loop(stops: [Size], per_loop: Count) -> Bool {
   }
 }
 
+// The step pattern ties a loop's first station to the base twice.
+spec fn base_visits_per_loop(pattern: Pattern) -> Int {
+  if pattern is :step { 2 } else { 1 }
+}
+
 // Returns the station of each occupation. Each loop covers the next `per_loop` stations.
 pub fn stops(station_count: Size, per_loop: Count, pattern: Pattern) -> List<Size> {
   require station_count >= 2
@@ -45,9 +50,9 @@ pub fn stops(station_count: Size, per_loop: Count, pattern: Pattern) -> List<Siz
 
   claim returns_after_each_loop(result, per_loop)
 
-  // It returns no more often than that, apart from the step pattern's first tie in each loop.
+  // It doesn't go back in the middle of a loop, unless the pattern says to.
   claim result.count_of(base)
-    == 1 + (loop_of(station_count - 1, per_loop) + 1) * if pattern is :step { 2 } else { 1 }
+    == 1 + (loop_of(station_count - 1, per_loop) + 1) * base_visits_per_loop(pattern)
 
   var stops: List<Size> = [base], first_in_loop = 1
   spec var loops_done = 0
@@ -60,12 +65,8 @@ pub fn stops(station_count: Size, per_loop: Count, pattern: Pattern) -> List<Siz
     invariant stops[stops.size - 1] == if station == first_in_loop { base } else { station - 1 }
     invariant stops.count_of(base)
       == 1
-        + loops_done
-        + if pattern is :step {
-          loops_done + if station == first_in_loop { 0 } else { 1 }
-        } else {
-          0
-        }
+        + loops_done * base_visits_per_loop(pattern)
+        + if pattern is :step and station > first_in_loop { 1 } else { 0 }
 
     prove every member in first_in_loop..=station { loop_of(member, per_loop) == loops_done }
     previous = stops[stops.size - 1]
