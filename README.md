@@ -85,19 +85,50 @@ options. A million stations take about 3 seconds and under 1 GB to generate or t
 
 ## What's proved, and what's tested
 
-Proved, of the values in memory:
+Proved of every survey that's made, as it stands in memory:
 - Every reading is exactly its station's signal plus its tide, its drift and the tares of the legs
-  before it. So no tare falls within an occupation.
-- Every leg joins two different stations. The meter starts and ends at the base, and visits every
-  station.
-- An answer is scored exactly when it has the truth's stations and legs. Every error is zero exactly
-  when its values are the truth's, to 0.001 µGal and apart from the datum. So the truth scores zero
-  against itself.
+  before it.
+- Its tide is the tide model's, rounded, for its own station and time. Its drift is read off the
+  survey's one drift curve at that time. So with those two taken off, all the readings of an
+  occupation are equal, and no tare falls within one.
+- Every leg joins two different stations. Every place on the grid has a station, and the meter
+  visits them all.
+- The meter starts and ends at the base, and goes from one loop to another only through it. No trip
+  from the base covers more than `--loop` stations. The base is occupied once at the start and then
+  once for each loop, or twice in the step pattern.
 
-Checked by the compiler: the generator can't reach a clock, a file or the system's randomness, and
-scoring can't call the generator.
+These proofs take the tide model, the drift curve and each station's signal and degrees as they're
+computed, and don't say that those are right. Nor do they say which plans are accepted.
 
-Only tested: writing and reading the files, and that the rules above hold in them; that a seed gives
-byte-identical files; the loop patterns; the physics, against published values and a second tide
-model; the size of each error, the verdicts and the summaries; and that a survey's folder appears
-whole or not at all, and replaces nothing.
+Proved of scoring, from the values that were read to the numbers that are to be printed:
+- An answer is scored exactly when it has the truth's stations and legs.
+- There's one row for each station and each leg, in the truth's order. It has that one's own name,
+  true values and answered values, and its error is the answer less the truth.
+- Every error is zero exactly when the answer's values are the truth's, to 0.001 µGal and apart from
+  the datum. So the truth scores zero against itself.
+- The summary's largest errors are the largest in the rows, and its found and missed tares add up to
+  the number of true ones. A tare that's answered exactly is never missed or spurious, and one
+  that's answered with 0 or the wrong sign is never found.
+
+Proved of the command: a run saves at most one folder, never asks for that to replace a folder with
+files in it, and changes files in no other way. `generate` exits with 0 only if the save succeeded.
+The saving itself is done by Stet's library, and is only tested here.
+
+Checked by the compiler: the generator can't reach a clock, a file or the system's randomness,
+scoring can't call the generator, and `score` only reads files.
+
+Checked on every run: no reading is more than 10 µGal from the one before it in its occupation, which
+is half of the smallest tare. A jump in the tide model or the drift curve that broke this would stop
+the program before it wrote anything.
+
+Only tested:
+- Writing and reading the files, and that the rules above hold in them. Each reading's tide and
+  signal are checked against its printed place and time, on grids of up to 1000 km.
+- That a seed gives byte-identical files. test/run.sh pins those of eight plans, which cover every
+  pattern, the widest grid and the finest spacing.
+- That each option reaches the survey, which plans are refused, the timetable, and the order of the
+  visits within a loop.
+- The physics, against published values and a second tide model, and that the drift is slow.
+- The RMS errors, the thresholds for found and spurious tares, the count of spurious ones and the
+  report's text, all against a plain model; and the summary that `generate` prints.
+- That a survey's folder appears whole or not at all, and replaces none of your files.
