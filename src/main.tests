@@ -236,3 +236,30 @@ test "an answer that can't be scored is refused" with scenarios {
     expect run_command("score s a") == refusal(1, `"s/stations.csv": no such file or folder`)
   })
 }
+
+// Makes the survey s, and copies its truth to the folder a, with more at the end of each line.
+fn write_wider_answer(headings: [u8], cells: [u8]) {
+  run_cleanly("generate s --seed 7 --size 3x2")
+  for name in ["stations.csv", "legs.csv"] {
+    var bytes = List<u8>()
+    for index, line in contents("s/truth/{name}").lines() {
+      bytes.extend(concat([line, if index == 0 { headings } else { cells }, "\n"]))
+    }
+
+    write_file("a/{name}", bytes)
+  }
+}
+
+test "an answer's other columns may share a name" with scenarios {
+  with_tool(() => {
+    write_wider_answer(",sigma,sigma", ",1.5,8")
+    expect run_command("score s/truth a") == run_command("score s/truth s/truth")
+  })
+}
+
+test "an answer's other columns may have a µ as Windows writes it" with scenarios {
+  with_tool(() => {
+    write_wider_answer(",unit", [',', 0xb5, 'G', 'a', 'l'])
+    expect run_command("score s/truth a") == run_command("score s/truth s/truth")
+  })
+}
