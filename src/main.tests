@@ -263,3 +263,56 @@ test "an answer's other columns may have a µ as Windows writes it" with scenari
     expect run_command("score s/truth a") == run_command("score s/truth s/truth")
   })
 }
+
+// A column that scoring has no use for. There are few headings, so that they're often repeated.
+type Heading = sigma | padded_sigma | empty | blank | drawn(List<u8>)
+data OtherColumn { place: u8, heading: Heading, cell: List<u8> }
+type OtherColumns = List<OtherColumn> where it.size <= 6
+
+fn Heading.bytes(self) -> List<u8> {
+  match self {
+    :sigma => concat(["sigma"])
+    :padded_sigma => concat([" sigma"])
+    :empty => []
+    :blank => concat([" "])
+    :drawn(bytes) => concat(["note ", bytes])
+  }
+}
+
+fn as_cell(bytes: [u8]) -> List<u8> {
+  if not bytes.any(byte => byte is ',' | '"' | '\r' | '\n') { return copy bytes }
+  concat(["\"", bytes.replace("\"", "\"\""), "\""])
+}
+
+fn with_columns(file: Str, others: [OtherColumn]) -> List<u8> {
+  var bytes = List<u8>()
+  for index, line in file.lines() {
+    var cells = line.split(',').map(cell => copy cell.bytes)
+    for other in others {
+      cell = if index == 0 { other.heading.bytes() } else { other.cell }
+      cells.insert(Int(other.place) % (cells.size + 1), as_cell(cell))
+    }
+
+    bytes.extend(concat([cells.join(","), "\n"]))
+  }
+
+  bytes
+}
+
+const flawed_files: List<(Text, Text)> = [
+  ("stations.csv", "station,gravity_ugal\nR1C2,-3000.5\nBASE,0\n"),
+  ("legs.csv", "leg,from,to,drift_ugal,tare_ugal\n1,BASE,R1C2,2.5,40\n2,R1C2,BASE,3,0\n"),
+]
+
+test "no other column changes a score, whatever is in it" (others: OtherColumns) with scenarios {
+  with_tool(() => {
+    run_cleanly("generate s --seed 7 --size 2x1")
+    for (name, file) in flawed_files {
+      write_file("plain/{name}", file)
+      write_file("wide/{name}", with_columns(file, others))
+    }
+
+    plain = run_command("score s/truth plain")
+    expect plain.exit_code == 0 and run_command("score s/truth wide") == plain
+  })
+}
