@@ -37,4 +37,6 @@
 - An answer's values are rounded to 0.001 µGal, and have to be within ±10¹² µGal.
 - An answer is refused if it repeats, leaves out or adds a station or a leg, or gives a leg other
   ends than the survey's.
+- An answer's files are strict CSV, in UTF-8 or any other encoding that extends ASCII. Each column
+  that's scored has to be there just once. The others may share a name.
 - The base is left out of the stations' RMS error, since its error is always 0.

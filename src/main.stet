@@ -39,7 +39,7 @@ const usage_error: u8 = 2
 // A run changes files in one way only: it saves at most one new folder, and never asks for that to
 // replace what's there.
 claim never uses files except [
-  io.read_text,
+  io.read,
   file_trees.save_tree_with,
   file_trees.TreeWriter.add_folder,
   file_trees.TreeWriter.add_file,
@@ -95,7 +95,7 @@ fn save(made: Dataset, folder: Path) {
 }
 
 fn print_score(truth: Path, answer: Path) -> u8 {
-  claim never uses files except [io.read_text]
+  claim never uses files except [io.read]
 
   scored = score.compare(load(truth), load(answer)) catch e {
     return match e {
@@ -119,9 +119,9 @@ fn load(folder: Path) -> Solution {
   }
 }
 
-fn parse_file<T: Owned>(path: Path, parse: fn(Str) -> T fails solution.Malformed) -> T {
-  text = io.read_text(path)
-  parse(text) catch e { fail BadFile { path, problem: e.message } }
+fn parse_file<T: Owned>(path: Path, parse: fn([u8]) -> T fails solution.Malformed) -> T {
+  bytes = io.read(path)
+  parse(bytes) catch e { fail BadFile { path, problem: e.message } }
 }
 
 fn print(text: Str) -> u8 {

@@ -2,6 +2,7 @@
 pub module
 
 import csv
+import system
 
 // Exact to a nanogal, so that an error is never an artefact of floating point.
 pub type Microgals = Decimal(3)
@@ -27,9 +28,9 @@ data LegRow { leg: Int, from: Text, to: Text, drift_ugal: F64, tare_ugal: F64 }
 StationRow is csv.Csv
 LegRow is csv.Csv
 
-pub fn read_stations(text: Str) -> Stations fails Malformed {
+pub fn read_stations(file: [u8]) -> Stations fails Malformed {
   var stations = Map<Text, Value>()
-  for_each_row<StationRow>(text, (row, line) => {
+  for_each_row<StationRow>(file, (row, line) => {
     if stations.has(row.station) { fail on_line(line, "station {row.station} is listed twice") }
     stations[row.station] = value(row.gravity_ugal, line)
   })
@@ -37,9 +38,9 @@ pub fn read_stations(text: Str) -> Stations fails Malformed {
   Stations.of(stations) else fail Malformed { message: "{base} and another station are needed" }
 }
 
-pub fn read_legs(text: Str) -> Legs fails Malformed {
+pub fn read_legs(file: [u8]) -> Legs fails Malformed {
   var legs = Map<Int, Leg>()
-  for_each_row<LegRow>(text, (row, line) => {
+  for_each_row<LegRow>(file, (row, line) => {
     if legs.has(row.leg) { fail on_line(line, "leg {row.leg} is listed twice") }
     (drift, tare) = (value(row.drift_ugal, line), value(row.tare_ugal, line))
     legs[row.leg] = Leg { from: row.from, to: row.to, drift, tare }
@@ -48,19 +49,43 @@ pub fn read_legs(text: Str) -> Legs fails Malformed {
   Legs.of(legs) else fail Malformed { message: "there are no legs" }
 }
 
-fn for_each_row<Row: csv.Csv + Owned>(text: Str, handle: fn(Row, Int) fails Malformed) {
-  {
-    var reader = csv.named_reader(text, ',')
-    while reader.next() {
-      handle(reader.decode<Row>(csv.RecordOptions { trim_cells: true }), reader.line)
-    }
-  } catch e {
-    match e {
-      Malformed(malformed) => fail malformed
-      csv.ParseError(error) => fail Malformed { message: "{error}" }
-      csv.RecordError(error) => fail Malformed { message: "{error}" }
+// Only `Row`'s own columns matter. The others may share a name, or hold text that isn't UTF-8.
+fn for_each_row<Row: csv.Csv + Owned>(file: [u8], handle: fn(Row, Int) fails Malformed) {
+  if file is [0xff, 0xfe, ..] | [0xfe, 0xff, ..] {
+    fail Malformed { message: "it's UTF-16, and has to be saved as UTF-8" }
+  }
+
+  var reader = csv.named_line_reader_with(csv.Options {
+    header_rules: csv.HeaderRules { duplicate_names: :first },
+    max_row_bytes: system.no_limit,
+  })
+
+  text = file.utf8_lossy()
+  for line in text.lines() {
+    match reader.add_line(line) {
+      :row => {
+        row = reader.decode<Row>(csv.RecordOptions { trim_cells: true }) catch e {
+          fail Malformed { message: "{e}" }
+        }
+
+        handle(row, reader.line)
+      }
+      :need_input => {}
+      :invalid(kind) => fail not_csv(kind, reader.error_line())
     }
   }
+
+  if reader.end() is :invalid(kind) { fail not_csv(kind, reader.error_line()) }
+  for name in csv.column_names<Row>() {
+    if reader.names.count(heading => heading.trim() == name) > 1 {
+      fail Malformed { message: "two columns are named {name}" }
+    }
+  }
+}
+
+fn not_csv(kind: csv.ErrorKind, line: Int) -> Malformed {
+  error = csv.ParseError { line, kind }
+  Malformed { message: "{error}" }
 }
 
 fn value(microgals: F64, line: Int) -> Value {

@@ -1,13 +1,13 @@
 const station_header = "station,gravity_ugal\n"
 const leg_header = "leg,from,to,drift_ugal,tare_ugal\n"
 
-fn station_problem(text: Str) -> Text {
-  _ = read_stations(text) catch e { return e.message }
+fn station_problem(file: [u8]) -> Text {
+  _ = read_stations(file) catch e { return e.message }
   "accepted"
 }
 
-fn leg_problem(text: Str) -> Text {
-  _ = read_legs(text) catch e { return e.message }
+fn leg_problem(file: [u8]) -> Text {
+  _ = read_legs(file) catch e { return e.message }
   "accepted"
 }
 
@@ -50,9 +50,36 @@ test "a bad file of legs is refused, with the reason" {
   expect leg_problem("{leg_header}1.5,A,B,0,0\n") == "leg: must be a whole number, on line 2"
 }
 
+test "a column that's needed can't be given twice" {
+  expect station_problem("station,gravity_ugal,gravity_ugal\nBASE,0,0\nA,1,2\n")
+    == "two columns are named gravity_ugal"
+  twice = each("leg", "from", "to", "drift_ugal", "tare_ugal")
+  expect leg_problem("{leg_header.trim()},{twice}\n1,A,B,0,0,1\n")
+    == "two columns are named {twice}"
+  expect leg_problem("{leg_header.trim()}, {twice}\n1,A,B,0,0,1\n").contains("appears twice")
+}
+
+test "a byte that isn't UTF-8 is never dropped from a value or a name" {
+  odd: [u8] = [0xb5]
+  expect station_problem(concat([station_header, "BASE,0\nA,1", odd, "2\n"]))
+    == "gravity_ugal: must be a number, on line 3"
+  expect station_problem(concat([station_header, "BA", odd, "SE,0\nA,1\n"]))
+    == "BASE and another station are needed"
+}
+
+test "a file in UTF-16 is refused as such" {
+  expect station_problem(each([0xff, 0xfe, 's', 0], [0xfe, 0xff, 0, 's']))
+    == "it's UTF-16, and has to be saved as UTF-8"
+}
+
+test "a quote that's left open is refused, and hides no rows" {
+  expect station_problem("station,gravity_ugal,note\nBASE,0,\nA,1,\nB,2,\"oh\nC,3,\n")
+    == "a quote isn't closed, on line 4"
+}
+
 test "a damaged file is read or refused, and never panics" (position: u16, new_byte: u8?) {
   var bytes = copy "{leg_header}1,BASE,\"R1C2\",2.5e3,0\r\n2,R1C2,BASE,-3,40\n".bytes
   index = Int(position) % bytes.size
   if new_byte is some(byte) { bytes[index] = byte } else { bytes.truncate(index) }
-  expect not leg_problem(bytes.utf8_lossy()).is_empty()
+  expect not leg_problem(bytes).is_empty()
 }
