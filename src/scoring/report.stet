@@ -10,16 +10,18 @@ const smallest_tare: Microgals = 0.5
 
 type Verdict = found | missed | spurious
 
+spec fn has_right_sign(tare: Comparison) -> Bool {
+  (tare.truth > 0 and tare.answer > 0) or (tare.truth < 0 and tare.answer < 0)
+}
+
 // A tare is found if the answer is off by at most half of it. So a reducer gets no credit for the
-// wrong sign, or for smearing a tare over a whole loop.
+// wrong sign, or for sharing a tare evenly among three legs or more.
 fn verdict(tare: Comparison) -> Verdict? {
   claim (result is some(:found) | some(:missed)) == (tare.truth != 0)
 
   // A right answer is never marked down, and one with no tare or the wrong sign gets no credit.
   claim if tare.answer == tare.truth { result is some(:found) | none }
-  claim if result is some(:found) {
-    if tare.truth > 0 { tare.answer > 0 } else { tare.answer < 0 }
-  }
+  claim if result is some(:found) { has_right_sign(tare) }
 
   if tare.truth != 0 {
     if tare.error().abs() * 2 <= tare.truth.abs() { :found } else { :missed }
@@ -69,6 +71,13 @@ fn Summary.of(score: Score) -> Summary {
 
   // Every true tare is counted once.
   claim result.tares_found + result.tares_missed == score.legs.count(leg => leg.tare.truth != 0)
+
+  // The counts never mark a right answer down, and give no credit for no tare or the wrong sign.
+  claim result.tares_missed
+    <= score.legs.count(leg => leg.tare.truth != 0 and leg.tare.answer != leg.tare.truth)
+  claim result.tares_spurious
+    <= score.legs.count(leg => leg.tare.truth == 0 and leg.tare.answer != 0)
+  claim result.tares_found <= score.legs.count(leg => has_right_sign(leg.tare))
 
   // The base's error is 0 by definition, and would flatter the average.
   surveyed = score.stations.filter(station => station.name != base)
