@@ -46,10 +46,51 @@ test "every body is below every station" (small: SmallPlan) {
   }
 }
 
+// The noise's slope is at most 7.34 for each grid spacing. The octaves multiply that by 1.49, and
+// the sample plan has 32 m of relief on a grid of 560 m.
+const steepest_slope = 0.63
+
+// Walks every line of the sample plan's grid, a metre at a time.
+fn expect_no_cliff(seed: u64) {
+  ground = ground_for(Plan { ..sample_plan, seed })
+  for east in 0..=700 {
+    for north in 0..=500 by 100 { ground.expect_gentle_step((east, north), (east + 1, north)) }
+  }
+
+  for north in 0..=500 {
+    for east in 0..=700 by 100 { ground.expect_gentle_step((east, north), (east, north + 1)) }
+  }
+}
+
+fn Ground.expect_gentle_step(self, from: (Int, Int), to: (Int, Int)) {
+  expect (@elevation_at(to.0, to.1) - @elevation_at(from.0, from.1)).abs() < steepest_slope
+}
+
+fn Ground.elevation_at(self, east: Int, north: Int) -> F64 {
+  fine = Plan { ..sample_plan, size: plan.GridSize { columns: 1000, rows: 1000 }, spacing: 1 }
+  along = if north % 2 == 0 { east } else { 999 - east }
+  F64(@station(fine, north * 1000 + along).elevation)
+}
+
+fn sample_elevations(seed: u64) -> List<F64> {
+  all_stations(Plan { ..sample_plan, seed }).map(station => F64(station.elevation))
+}
+
 test "the terrain rolls, without cliffs" (seed: u64) {
-  elevations = all_stations(Plan { ..sample_plan, seed }).map(station => F64(station.elevation))
+  elevations = sample_elevations(seed)
   expect elevations.any(elevation => (elevation - elevations[0]).abs() > 5.0)
-  for index in 1..elevations.size {
-    expect (elevations[index] - elevations[index - 1]).abs() < 40.0
+  expect_no_cliff(seed)
+}
+
+test "a hillside that rises over 40 m between two stations is no cliff either" {
+  expect_no_cliff(1_121_215_414_409_495_509)
+}
+
+test "hillsides that steep are rare" {
+  for seed in 0..1000 {
+    elevations = sample_elevations(u64(seed))
+    for index in 1..elevations.size {
+      expect (elevations[index] - elevations[index - 1]).abs() < 40.0
+    }
   }
 }
