@@ -81,7 +81,8 @@ values may have fractions. test/reduce.py has a small reducer.
   Half a microgal or more on a leg with no tare is *spurious*.
 
 The exit code is 0 whatever the score, 1 if a file can't be read, written or scored, and 2 for bad
-options. A million stations take about 3 seconds and under 1 GB to generate or to score.
+options. A million stations in circuits take about 4 seconds and under 1 GB to generate or to score.
+The step pattern has nearly three times the legs, and takes up to 10 seconds and 2 GB.
 
 ## What's proved, and what's tested
 
@@ -97,8 +98,9 @@ Proved of every survey that's made, as it stands in memory:
   from the base covers more than `--loop` stations. The base is occupied once at the start and then
   once for each loop, or twice in the step pattern.
 
-These proofs take the tide model, the drift curve and each station's signal and degrees as they're
-computed, and don't say that those are right. Nor do they say which plans are accepted.
+These proofs take the tide model, the drift curve and each station's name, signal and degrees as
+they're computed, and don't say that those are right. Nor do they say which plans are accepted, or
+how large and how frequent the tares are.
 
 Proved of scoring, from the values that were read to the numbers that are to be printed:
 - An answer is scored exactly when it has the truth's stations and legs.
@@ -124,11 +126,13 @@ the program before it wrote anything.
 Only tested:
 - Writing and reading the files, and that the rules above hold in them. Each reading's tide and
   signal are checked against its printed place and time, on grids of up to 1000 km.
+- That `score` takes its first folder as the truth, and that other columns never change a score.
 - That a seed gives byte-identical files. test/run.sh pins those of eight plans, which cover every
   pattern, the widest grid and the finest spacing.
 - That each option reaches the survey, which plans are refused, the timetable, and the order of the
   visits within a loop.
-- The physics, against published values and a second tide model, and that the drift is slow.
+- The physics, against published values and a second tide model, that the terrain has no cliffs, that
+  the drift is slow, and the tares' sizes and frequency.
 - The RMS errors, the thresholds for found and spurious tares, the count of spurious ones and the
   report's text, all against a plain model; and the summary that `generate` prints.
 - That a survey's folder appears whole or not at all, and replaces none of your files.
