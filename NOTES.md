@@ -10,6 +10,19 @@
   as far as the tide has been checked.
 - "Terrain signal" is taken to be all of a station's gravity, including normal gravity, so readings
   are near 980,000,000 µGal and a student can carry on to a Bouguer anomaly.
+- Should the default pattern be `step`? It's `circuit`, whose readings can only place a tare in its
+  loop. Scoring asks for its leg, so on a default survey even a perfect reducer has to guess.
+- Should half a tare count as found? It does, so an answer that splits each tare evenly between two
+  legs finds them all, with as many spurious ones. In a ladder, or with `--loop 1`, that takes no
+  knowledge of which leg it was. The alternative is to ask for an error of less than half.
+- Should `generate` refuse or warn of a small seed? Anyone with the program and readings.csv can try
+  about a hundred seeds a second on a default survey, and the right one gives the whole truth.
+- Should `score` take only plain files? It waits forever on a named pipe. It refuses a link that
+  leaves the answer's folder, but if the truth is inside that folder, links to it score perfectly.
+- Should `score` forgive more of what spreadsheets write? It refuses a row of empty cells, a row
+  that leaves off an unused last cell, semicolons, and headings in capitals, and says why.
+- Is the flat map good enough up to 1000 km? At the far corner of that grid, stations that are
+  100 km apart by their metres are 102 km apart by their degrees. The bodies go by the metres.
 
 ## Rules that must always hold
 1. Every reading, in whole microgals, is exactly its station's signal plus the tide, the drift and
@@ -25,6 +38,8 @@
 ## Other rules
 - `generate` makes a new folder, or takes the place of an empty one. Its parent has to exist, and it
   can't be named as `.`.
+- A `generate` that's interrupted while it writes leaves a hidden .partial-tree-of-NAME beside the
+  folder. The next `generate` to that name removes it.
 - A survey has at least two stations, and the spacing is in whole millimetres.
 - The base is the grid's south-west corner, at 45°N 7°E. R2C5 is in the second row from the south
   and the fifth column from the west. The route runs along each row and back along the next.
