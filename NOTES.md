@@ -1,28 +1,7 @@
 # Notes
 
 ## Open questions
-- The spec doesn't say what a reducer's output looks like. It's a folder with a stations.csv and a
-  legs.csv, in the same form as the truth's, so that the truth is itself a valid answer.
-- The spec doesn't say what a loop plan is. Here it's how many stations a loop covers, the pattern
-  in which they're visited, and how many readings are taken at each visit.
-- The spec gives no limits, but the physical model has two, and a plan beyond them is refused. A
-  grid is at most 1000 km along a side, since the map is flat. A survey ends before 2100, which is
-  as far as the tide has been checked.
-- "Terrain signal" is taken to be all of a station's gravity, including normal gravity, so readings
-  are near 980,000,000 µGal and a student can carry on to a Bouguer anomaly.
-- Should the default pattern be `step`? It's `circuit`, whose readings can only place a tare in its
-  loop. Scoring asks for its leg, so on a default survey even a perfect reducer has to guess.
-- Should half a tare count as found? It does, so an answer that splits each tare evenly between two
-  legs finds them all, with as many spurious ones. In a ladder, or with `--loop 1`, that takes no
-  knowledge of which leg it was. The alternative is to ask for an error of less than half.
-- Should `generate` refuse or warn of a small seed? Anyone with the program and readings.csv can try
-  about a hundred seeds a second on a default survey, and the right one gives the whole truth.
-- Should `score` take only plain files? It waits forever on a named pipe. It refuses a link that
-  leaves the answer's folder, but if the truth is inside that folder, links to it score perfectly.
-- Should `score` forgive more of what spreadsheets write? It refuses a row of empty cells, a row
-  that leaves off an unused last cell, semicolons, and headings in capitals, and says why.
-- Is the flat map good enough up to 1000 km? At the far corner of that grid, stations that are
-  100 km apart by their metres are 102 km apart by their degrees. The bodies go by the metres.
+None.
 
 ## Rules that must always hold
 1. Every reading, in whole microgals, is exactly its station's signal plus the tide, the drift and
@@ -34,8 +13,22 @@
 5. The truth scored against itself has zero error on every station and leg, and a wrong or
    incomplete answer never does.
 6. The readings and the truth that I get belong together, and making them never destroys my files.
+7. An answer that is off by half a tare or more on its leg never gets credit for that tare, and an
+   exact answer always does.
+8. Empty rows never change a score, and never stand in for a station or a leg that the answer leaves
+   out.
+9. A survey whose options name its pattern keeps its bytes from one version to the next, so an old
+   truth/options.txt still makes its survey again.
 
 ## Other rules
+- A loop plan is how many stations a loop covers, the pattern in which they're visited, and how many
+  readings are taken at each visit. The pattern is `step` unless another is named.
+- The physical model has two limits, and a plan beyond them is refused. A grid is at most 1000 km
+  along a side, since the map is flat. A survey ends before 2100, which is as far as the tide has
+  been checked.
+- The "terrain signal" is all of a station's gravity, including normal gravity, so readings are near
+  980,000,000 µGal and a student can carry on to a Bouguer anomaly.
+- Any seed is accepted, with no warning, however easy it is to guess.
 - `generate` makes a new folder, or takes the place of an empty one. Its parent has to exist, and it
   can't be named as `.`.
 - A `generate` that's interrupted while it writes leaves a hidden .partial-tree-of-NAME beside the
@@ -54,4 +47,12 @@
   ends than the survey's.
 - An answer's files are strict CSV, in UTF-8 or any other encoding that extends ASCII. Each column
   that's scored has to be there just once. The others may share a name.
+- A row below the header is skipped if all of its scored cells are empty or only spaces, in either
+  file of either folder. A tab counts as a space, as it does around any cell. Line numbers in
+  messages still count the row.
+- A row with only some of its scored cells empty is refused, and so is one with the wrong number of
+  cells, even if they're all empty or the missing one isn't scored. Semicolons and headings in
+  capitals are refused too. Each message says why.
+- `score` waits on a named pipe for as long as nobody writes to it. It refuses a link that leaves
+  the answer's folder, and follows one that stays inside.
 - The base is left out of the stations' RMS error, since its error is always 0.
