@@ -6,9 +6,9 @@ for teachers of field geophysics and authors of gravity reduction software.
 Build it with `stet release -o out/gravsim`. Then:
 
     $ out/gravsim generate survey --seed 7 --size 8x6 --spacing 100 --loop 6
-    168 readings at 48 stations, over 6.2 hours from 2025-09-22
-    3 tares on 55 legs
-    standard deviation in uGal: signal 2466, tide 33, drift 67, tares 95
+    450 readings at 48 stations, over 16.0 hours from 2025-09-22
+    8 tares on 149 legs
+    standard deviation in uGal: signal 2493, tide 42, drift 143, tares 137
 
 Hand out survey/readings.csv, and keep survey/truth and the seed to yourself. For an exam, choose a
 seed too large to guess. Here's the score of an answer that's right but for one tare:
@@ -20,15 +20,15 @@ seed too large to guess. Here's the score of an answer that's right but for one 
     BASE           0      0.000  0.000
     R1C2       -3028  -3028.000  0.000
     ...
-    leg  from  to    drift  answer  error  tare   answer     error
+    leg  from  to    drift  answer  error  tare    answer     error
     ...
-     31  R4C6  R4C5      5   5.000  0.000   179    0.000  -179.000  missed
+     31  R2C7  R2C6      5   5.000  0.000   179     0.000  -179.000  missed
     ...
     error in uGal     rms  largest
     stations        0.000    0.000
     drift           0.000    0.000
-    tares          24.136  179.000
-    tares: 2 found, 1 missed, 0 spurious
+    tares          14.664  179.000
+    tares: 7 found, 1 missed, 0 spurious
 
 ## Planning a survey
 
@@ -38,7 +38,7 @@ seed too large to guess. Here's the score of an answer that's right but for one 
 | `--size` | 8x6 | Columns and rows of stations. `40x1` is a profile |
 | `--spacing` | 100 | Metres between neighbouring stations |
 | `--loop` | 6 | New stations in each loop from the base |
-| `--pattern` | circuit | The order of the visits in a loop (below) |
+| `--pattern` | step | The order of the visits in a loop (below) |
 | `--readings` | 3 | Readings at each occupation, a minute apart |
 | `--tare-chance` | 0.05 | Chance of a tare on each leg |
 
@@ -47,6 +47,9 @@ seed too large to guess. Here's the score of an answer that's right but for one 
 | circuit | A B C D A | Its loop |
 | ladder | A B C D C B A | Its pair of stations, but not whether it came going out or back |
 | step | A B A B C B C D C D A | Its leg |
+
+The score asks for each tare's leg. So in a circuit or a ladder that's partly a guess, even for a
+perfect reducer.
 
 ## The files
 
@@ -81,8 +84,13 @@ values may have fractions. test/reduce.py has a small reducer.
   Half a microgal or more on a leg with no tare is *spurious*.
 
 The exit code is 0 whatever the score, 1 if a file can't be read, written or scored, and 2 for bad
-options. A million stations in circuits take about 4 seconds and under 1 GB to generate or to score.
-The step pattern has nearly three times the legs, and takes up to 10 seconds and 2 GB.
+options.
+
+A default survey of a million stations (`--size 1000x1000 --spacing 10`) takes about 10 seconds and
+0.8 GB of memory to generate, and fills 1.4 GB of disk. Scoring it takes about 10 seconds and 2 GB.
+Circuits have about a third of the legs, and take about 4 seconds and under 1 GB for either. A survey
+has to end before 2100, so a million stations at the default spacing need a larger `--loop`, such as
+50.
 
 ## What's proved, and what's tested
 
@@ -127,8 +135,8 @@ Only tested:
 - Writing and reading the files, and that the rules above hold in them. Each reading's tide and
   signal are checked against its printed place and time, on grids of up to 1000 km.
 - That `score` takes its first folder as the truth, and that other columns never change a score.
-- That a seed gives byte-identical files. test/run.sh pins those of eight plans, which cover every
-  pattern, the widest grid and the finest spacing.
+- That a seed gives byte-identical files. test/run.sh pins those of nine plans, which cover the
+  default, every pattern, the widest grid and the finest spacing.
 - That each option reaches the survey, which plans are refused, the timetable, and the order of the
   visits within a loop.
 - The physics, against published values and a second tide model, that the terrain has no cliffs, that

@@ -19,7 +19,7 @@ data GenerateOptions {
   size: GridSize = GridSize { columns: 8, rows: 6 },  // stations along each side of the grid
   spacing: Spacing = 100,                             // distance between neighbouring stations
   stations_per_loop: Count = 6,                       // new stations in each loop from the base
-  pattern: Pattern = :circuit,                        // order of the visits in a loop
+  pattern: Pattern = :step,                           // order of the visits in a loop
   readings: Count = 3,                                // readings at each occupation
   tare_chance: Chance = 0.05,                         // chance of a tare on each leg, from 0 to 1
 }

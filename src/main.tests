@@ -99,8 +99,23 @@ test "each option reaches the survey, and the defaults are the README's" with sc
 
     run_cleanly("generate plain --seed 4")
     expect contents("plain/truth/options.txt")
-      == "--seed 4 --size 8x6 --spacing 100.000 --loop 6 --pattern circuit --readings 3"
+      == "--seed 4 --size 8x6 --spacing 100.000 --loop 6 --pattern step --readings 3"
         + " --tare-chance 0.05\n"
+  })
+}
+
+test "with no pattern, generate prints and writes what the step pattern does" with scenarios {
+  options = each("--seed 7", "--seed 8 --size 2x1", "--seed 9 --size 3x4 --loop 1 --tare-chance 1")
+  with_tool(() => {
+    plain = run_command("generate plain {options}")
+    expect plain.exit_code == 0 and plain == run_command("generate named {options} --pattern step")
+    expect survey_files("plain") == survey_files("named")
+  })
+}
+
+test "the help names the default pattern" with scenarios {
+  with_tool(() => {
+    expect run_command("generate --help").stdout.contains("(step by default)")
   })
 }
 
@@ -166,14 +181,22 @@ test "a bad plan is refused, and nothing is written" with scenarios {
 
 // The deviations were checked against Python's statistics.pstdev of truth/parts.csv.
 test "generate sums up the survey" with scenarios {
-  summary = """
+  step_summary = """
+    450 readings at 48 stations, over 16.0 hours from 2025-09-22
+    8 tares on 149 legs
+    standard deviation in uGal: signal 2493, tide 42, drift 143, tares 137
+
+    """
+  circuit_summary = """
     168 readings at 48 stations, over 6.2 hours from 2025-09-22
     3 tares on 55 legs
     standard deviation in uGal: signal 2466, tide 33, drift 67, tares 95
 
     """
   with_tool(() => {
-    expect run_command("generate s --seed 7") == CommandResult { stdout: summary }
+    expect run_command("generate s --seed 7") == CommandResult { stdout: step_summary }
+    expect run_command("generate c --seed 7 --pattern circuit")
+      == CommandResult { stdout: circuit_summary }
   })
 }
 
@@ -207,7 +230,7 @@ test "the truth scored against itself has no error on any station or leg" with s
 
 // Makes the survey s, and copies its truth to the folder a, with one piece of text replaced.
 fn write_answer(from: Str, to: Str) {
-  run_cleanly("generate s --seed 7")
+  run_cleanly("generate s --seed 7 --pattern circuit")
   for name in ["stations.csv", "legs.csv"] {
     write_file("a/{name}", contents("s/truth/{name}").replace(from, to))
   }
@@ -306,7 +329,7 @@ const flawed_files: List<(Text, Text)> = [
 
 test "no other column changes a score, whatever is in it" (others: OtherColumns) with scenarios {
   with_tool(() => {
-    run_cleanly("generate s --seed 7 --size 2x1")
+    run_cleanly("generate s --seed 7 --size 2x1 --pattern circuit")
     for (name, file) in flawed_files {
       write_file("plain/{name}", file)
       write_file("wide/{name}", with_columns(file, others))

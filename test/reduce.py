@@ -115,17 +115,17 @@ def check_parts(folder):
         assert abs(int(parts["signal_ugal"]) - signal) < 0.7, row
 
 
-gravsim("generate survey --seed 7 --pattern step")
+gravsim("generate survey --seed 7")
 check_recovery(read("survey/readings.csv"))
 check_parts("survey")
 
 # On a wide grid, the tide and normal gravity differ from one station to the next.
 for name, options in [
-    ("widest", "--seed 1 --size 6x6 --spacing 200000"),
+    ("widest", "--seed 1 --size 6x6 --spacing 200000 --pattern circuit"),
     ("west_to_east", "--seed 2 --size 21x1 --spacing 50000 --pattern ladder"),
     ("south_to_north", "--seed 3 --size 1x21 --spacing 50000 --pattern step"),
-    ("regional", "--seed 4 --size 12x9 --spacing 5000"),
-    ("indoors", "--seed 5 --size 5x5 --spacing 0.5"),
+    ("regional", "--seed 4 --size 12x9 --spacing 5000 --pattern circuit"),
+    ("indoors", "--seed 5 --size 5x5 --spacing 0.5 --pattern circuit"),
 ]:
     gravsim(f"generate {name} {options}")
     check_parts(name)
