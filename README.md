@@ -80,8 +80,9 @@ values may have fractions. test/reduce.py has a small reducer.
 - An error is the answer less the truth. Stations are compared relative to `BASE`, so any datum
   will do.
 - A leg's drift is the change from the first reading of one occupation to the first of the next.
-- A tare is *found* if the answer on its leg is off by at most half of it, and otherwise *missed*.
-  Half a microgal or more on a leg with no tare is *spurious*.
+- A tare is *found* if the answer on its leg is off by less than half of it, and otherwise
+  *missed*. The answer is first rounded to 0.001 µGal, so for a tare of 100, anything from 50.001 to
+  149.999 is found. Half a microgal or more on a leg with no tare is *spurious*.
 
 The exit code is 0 whatever the score, 1 if a file can't be read, written or scored, and 2 for bad
 options.
@@ -119,6 +120,9 @@ Proved of scoring, from the values that were read to the numbers that are to be 
 - The summary's largest errors are the largest in the rows, and its found and missed tares add up to
   the number of true ones. A tare that's answered exactly is never missed or spurious, and one
   that's answered with 0 or the wrong sign is never found.
+- A tare is found, and counted as found, exactly when the answer on its leg is off by less than half
+  of it. However an answer splits a tare between two legs, at most one of the two shares could get
+  credit for it.
 
 Proved of the command: a run saves at most one folder, never asks for that to replace a folder with
 files in it, and changes files in no other way. `generate` exits with 0 only if the save succeeded.
@@ -141,6 +145,6 @@ Only tested:
   visits within a loop.
 - The physics, against published values and a second tide model, that the terrain has no cliffs, that
   the drift is slow, and the tares' sizes and frequency.
-- The RMS errors, the thresholds for found and spurious tares, the count of spurious ones and the
-  report's text, all against a plain model; and the summary that `generate` prints.
+- The RMS errors, the threshold for spurious tares, their count and the report's text,
+  all against a plain model; and the summary that `generate` prints.
 - That a survey's folder appears whole or not at all, and replaces none of your files.

@@ -339,3 +339,76 @@ test "no other column changes a score, whatever is in it" (others: OtherColumns)
     expect plain.exit_code == 0 and run_command("score s/truth wide") == plain
   })
 }
+
+const three_stations = "station,gravity_ugal\nBASE,980480000\nR1C2,980477000\nR1C3,980478500\n"
+
+// The legs of a trip out to R1C3 and back, with these tares.
+fn four_legs(tares: [Str; 4]) -> Text {
+  """
+    leg,from,to,drift_ugal,tare_ugal
+    1,BASE,R1C2,2,{tares[0]}
+    2,R1C2,R1C3,3,{tares[1]}
+    3,R1C3,R1C2,2,{tares[2]}
+    4,R1C2,BASE,1,{tares[3]}
+
+    """
+}
+
+fn write_solution(folder: Str, stations: Str, legs: Str) {
+  write_file("{folder}/stations.csv", stations)
+  write_file("{folder}/legs.csv", legs)
+}
+
+const exact_station_table = """
+  station  gravity     answer  error
+  BASE           0      0.000  0.000
+  R1C2       -3000  -3000.000  0.000
+  R1C3       -1500  -1500.000  0.000
+
+  """
+
+test "a tare that's off by half is missed, as is one split evenly over two legs" with scenarios {
+  expected = """
+    {exact_station_table}
+    leg  from  to    drift  answer  error  tare   answer    error
+      1  BASE  R1C2      2   2.000  0.000   -21  -10.500   10.500  missed
+      2  R1C2  R1C3      3   3.000  0.000   100   50.000  -50.000  missed
+      3  R1C3  R1C2      2   2.000  0.000     0   50.000   50.000  spurious
+      4  R1C2  BASE      1   1.000  0.000   100  150.000   50.000  missed
+
+    error in uGal     rms  largest
+    stations        0.000    0.000
+    drift           0.000    0.000
+    tares          43.618   50.000
+    tares: 0 found, 3 missed, 1 spurious
+
+    """
+  with_tool(() => {
+    write_solution("truth", three_stations, four_legs(["-21", "100", "0", "100"]))
+    write_solution("answer", three_stations, four_legs(["-10.5", "50", "50", "150"]))
+    expect run_command("score truth answer") == CommandResult { stdout: expected }
+  })
+}
+
+test "a tare is found if it's off by less than half after rounding" with scenarios {
+  expected = """
+    {exact_station_table}
+    leg  from  to    drift  answer  error  tare    answer    error
+      1  BASE  R1C2      2   2.000  0.000   100    50.001  -49.999  found
+      2  R1C2  R1C3      3   3.000  0.000  -100  -149.999  -49.999  found
+      3  R1C3  R1C2      2   2.000  0.000    21    10.501  -10.499  found
+      4  R1C2  BASE      1   1.000  0.000   100    50.000  -50.000  missed
+
+    error in uGal     rms  largest
+    stations        0.000    0.000
+    drift           0.000    0.000
+    tares          43.618   50.000
+    tares: 3 found, 1 missed, 0 spurious
+
+    """
+  with_tool(() => {
+    write_solution("truth", three_stations, four_legs(["100", "-100", "21", "100"]))
+    write_solution("answer", three_stations, four_legs(["50.001", "-149.999", "10.501", "50.0004"]))
+    expect run_command("score truth answer") == CommandResult { stdout: expected }
+  })
+}

@@ -3,7 +3,7 @@ pub module
 
 import unicode
 import ./score { Comparison, Score }
-import ./solution { Microgals, base }
+import ./solution { Microgals, Value, base }
 
 // Readings are in whole microgals, so anything less than this isn't taken for a tare.
 const smallest_tare: Microgals = 0.5
@@ -14,22 +14,34 @@ spec fn has_right_sign(tare: Comparison) -> Bool {
   (tare.truth > 0 and tare.answer > 0) or (tare.truth < 0 and tare.answer < 0)
 }
 
-// A tare is found if the answer is off by at most half of it. So a reducer gets no credit for the
-// wrong sign, or for sharing a tare evenly among three legs or more.
+// The answer is strictly between a half of the tare and one and a half times it.
+spec fn is_within_half(tare: Comparison) -> Bool {
+  tare.truth < tare.answer * 2 < tare.truth * 3 or tare.truth * 3 < tare.answer * 2 < tare.truth
+}
+
+// A tare is found if the answer is off by less than half of it. So a reducer gets no credit for the
+// wrong sign, or for sharing a tare evenly among two legs or more.
 fn verdict(tare: Comparison) -> Verdict? {
   claim (result is some(:found) | some(:missed)) == (tare.truth != 0)
+  claim (result is some(:found)) == is_within_half(tare)
 
   // A right answer is never marked down, and one with no tare or the wrong sign gets no credit.
   claim if tare.answer == tare.truth { result is some(:found) | none }
   claim if result is some(:found) { has_right_sign(tare) }
 
   if tare.truth != 0 {
-    if tare.error().abs() * 2 <= tare.truth.abs() { :found } else { :missed }
+    if tare.error().abs() * 2 < tare.truth.abs() { :found } else { :missed }
   } else if tare.answer.abs() >= smallest_tare {
     :spurious
   } else {
     none
   }
+}
+
+// It doesn't pay to hedge: however a tare is shared between two legs, only one could get credit.
+proof fn shared_tare_favours_one_leg(tare: Value, share: Value) {
+  claim not (verdict(Comparison { truth: tare, answer: share }) is some(:found)
+    and verdict(Comparison { truth: tare, answer: tare - share }) is some(:found))
 }
 
 data Errors { rms: Microgals, largest: Microgals }
@@ -69,8 +81,9 @@ fn Summary.of(score: Score) -> Summary {
   claim is_largest_error(result.drift_error.largest, score.legs.map(leg => leg.drift))
   claim is_largest_error(result.tare_error.largest, score.legs.map(leg => leg.tare))
 
-  // Every true tare is counted once.
+  // Every true tare is counted once, and as found only if it's off by less than half.
   claim result.tares_found + result.tares_missed == score.legs.count(leg => leg.tare.truth != 0)
+  claim result.tares_found == score.legs.count(leg => is_within_half(leg.tare))
 
   // The counts never mark a right answer down, and give no credit for no tare or the wrong sign.
   claim result.tares_missed

@@ -4,9 +4,13 @@ fn verdict_on(truth: Microgals, answer: Microgals) -> Verdict? {
   verdict(Comparison { truth, answer })
 }
 
-expect verdict_on(40, each(20, 40, 60)) == :found
-expect verdict_on(-40, each(-20, -60)) == :found
-expect verdict_on(40, each(0, 19.999, 60.001, -40)) == :missed
+expect verdict_on(40, each(20.001, 40, 59.999)) == :found
+expect verdict_on(-40, each(-20.001, -59.999)) == :found
+expect verdict_on(40, each(0, 19.999, 20, 60, 60.001, -40)) == :missed
+expect verdict_on(-40, each(-20, -60)) == :missed
+expect verdict_on(100, each(50.001, 149.999)) == :found
+expect verdict_on(100, each(50, 150)) == :missed
+expect verdict_on(0.001, 0.001) == :found
 expect verdict_on(0, each(0.5, -0.5, 40)) == :spurious
 expect verdict_on(0, each(0, 0.499, -0.499)) is none
 
@@ -68,7 +72,7 @@ fn model_verdict(tare: Pair) -> Str {
 
   low = min(tare.truth, 3 * tare.truth)
   high = max(tare.truth, 3 * tare.truth)
-  if low <= 2 * tare.answer <= high { " found" } else { " missed" }
+  if low < 2 * tare.answer < high { " found" } else { " missed" }
 }
 
 fn expect_error_line(line: Str, label: Str, errors: [Int]) {
