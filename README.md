@@ -75,7 +75,8 @@ occupation n + 1. Gravity is in microgals, and times are in UTC.
 
 A reducer writes a folder with its own stations.csv and legs.csv, in the truth's form, with every
 station and every leg once. Rows and columns may be in any order, other columns are ignored, and
-values may have fractions. test/reduce.py has a small reducer.
+values may have fractions. A row whose scored cells are all empty or only spaces, as spreadsheets
+leave, is skipped. An empty cell is never taken as 0. test/reduce.py has a small reducer.
 
 - An error is the answer less the truth. Stations are compared relative to `BASE`, so any datum
   will do.
@@ -138,7 +139,8 @@ the program before it wrote anything.
 Only tested:
 - Writing and reading the files, and that the rules above hold in them. Each reading's tide and
   signal are checked against its printed place and time, on grids of up to 1000 km.
-- That `score` takes its first folder as the truth, and that other columns never change a score.
+- That `score` takes its first folder as the truth, that other columns and empty rows never change a
+  score, and that an empty row is never read as a station or a leg.
 - That a seed gives byte-identical files. test/run.sh pins those of nine plans, which cover the
   default, every pattern, the widest grid and the finest spacing.
 - That each option reaches the survey, which plans are refused, the timetable, and the order of the

@@ -412,3 +412,88 @@ test "a tare is found if it's off by less than half after rounding" with scenari
     expect run_command("score truth answer") == CommandResult { stdout: expected }
   })
 }
+
+const one_tare = four_legs(["0", "100", "0", "0"])
+
+test "the empty rows that a spreadsheet leaves are skipped" with scenarios {
+  stations = "station,gravity_ugal,check\r\n,,\r\nBASE,0,ok\r\nR1C2,-2998,\r\n , ,0\r\n"
+    + "R1C3,-1500,\r\n,,my notes\r\n"
+  legs = four_legs(["0", "96", "0", "0"]).replace("\n2,", "\n,,,,\n2,") + ",,,,\n,,,,\n"
+  expected = """
+    station  gravity     answer  error
+    BASE           0      0.000  0.000
+    R1C2       -3000  -2998.000  2.000
+    R1C3       -1500  -1500.000  0.000
+
+    leg  from  to    drift  answer  error  tare  answer   error
+      1  BASE  R1C2      2   2.000  0.000     0   0.000   0.000
+      2  R1C2  R1C3      3   3.000  0.000   100  96.000  -4.000  found
+      3  R1C3  R1C2      2   2.000  0.000     0   0.000   0.000
+      4  R1C2  BASE      1   1.000  0.000     0   0.000   0.000
+
+    error in uGal    rms  largest
+    stations       1.414    2.000
+    drift          0.000    0.000
+    tares          2.000    4.000
+    tares: 1 found, 0 missed, 0 spurious
+
+    """
+  with_tool(() => {
+    write_solution("truth", three_stations, "{one_tare},,,,\n")
+    write_solution("answer", stations, legs)
+    expect run_command("score truth answer") == CommandResult { stdout: expected }
+  })
+}
+
+test "an empty row stands in for no station or leg, and an empty cell isn't 0" with scenarios {
+  (from, to, message) = each(
+    ("R1C2,980477000", ",", "the answer leaves out station R1C2"),
+    ("3,R1C3,R1C2,2,0", ",,,,", "the answer leaves out leg 3"),
+    (
+      "1,BASE,R1C2,2,0",
+      ",,,,\n1,BASE,R1C2,2,",
+      "answer/legs.csv: tare_ugal: is empty, but must be a number, on line 3",
+    ),
+  )
+  with_tool(() => {
+    write_solution("truth", three_stations, one_tare)
+    write_solution("answer", three_stations.replace(from, to), one_tare.replace(from, to))
+    expect run_command("score truth answer") == refusal(1, message)
+  })
+}
+
+// A row whose scored cells are each `spaces` wide, and whose one other cell has the note.
+type Spaces = Int where 0 <= it <= 3
+data EmptyRow { file: u8, place: u8, spaces: Spaces, note: List<u8> }
+type EmptyRows = List<EmptyRow> where it.size <= 12
+
+// Also gives the file a first column, for the notes.
+fn with_empty_rows(file: Str, rows: [EmptyRow]) -> List<u8> {
+  var lines = file.lines().map(line => concat(["note,", line, "\n"]))
+  scored_cells = file.lines()[0].split(',').count()
+  for row in rows {
+    line = concat([as_cell(row.note), ",{" ".repeat(row.spaces)}".repeat(scored_cells), "\n"])
+    lines.insert(1 + Int(row.place) % lines.size, line)
+  }
+
+  lines.join("")
+}
+
+test "no empty row changes a score, in any of the four files" (rows: EmptyRows) with scenarios {
+  files: List<(Text, Text)> = [
+    ("truth/stations.csv", three_stations),
+    ("truth/legs.csv", one_tare),
+    ("answer/stations.csv", "station,gravity_ugal\nR1C3,-1500.5\nBASE,0\nR1C2,0\n"),
+    ("answer/legs.csv", four_legs(["7", "96", "0", "0"])),
+  ]
+  with_tool(() => {
+    for index, (path, file) in files {
+      write_file("plain/{path}", file)
+      own_rows = rows.filter(row => Int(row.file) % files.size == index)
+      write_file("gappy/{path}", with_empty_rows(file, own_rows))
+    }
+
+    plain = run_command("score plain/truth plain/answer")
+    expect plain.exit_code == 0 and run_command("score gappy/truth gappy/answer") == plain
+  })
+}

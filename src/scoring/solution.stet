@@ -49,7 +49,8 @@ pub fn read_legs(file: [u8]) -> Legs fails Malformed {
   Legs.of(legs) else fail Malformed { message: "there are no legs" }
 }
 
-// Only `Row`'s own columns matter. The others may share a name, or hold text that isn't UTF-8.
+// Only `Row`'s own columns matter. The others may share a name, or hold text that isn't UTF-8, and
+// a row with nothing in its own is skipped.
 fn for_each_row<Row: csv.Csv + Owned>(file: [u8], handle: fn(Row, Int) fails Malformed) {
   if file is [0xff, 0xfe, ..] | [0xfe, 0xff, ..] {
     fail Malformed { message: "it's UTF-16, and has to be saved as UTF-8" }
@@ -60,9 +61,11 @@ fn for_each_row<Row: csv.Csv + Owned>(file: [u8], handle: fn(Row, Int) fails Mal
     max_row_bytes: system.no_limit,
   })
 
+  columns = csv.column_names<Row>()
   text = file.utf8_lossy()
   for line in text.lines() {
     match reader.add_line(line) {
+      :row if columns.all(name => is_empty_cell(reader, name)) => {}
       :row => {
         row = reader.decode<Row>(csv.RecordOptions { trim_cells: true }) catch e {
           fail Malformed { message: "{e}" }
@@ -76,11 +79,20 @@ fn for_each_row<Row: csv.Csv + Owned>(file: [u8], handle: fn(Row, Int) fails Mal
   }
 
   if reader.end() is :invalid(kind) { fail not_csv(kind, reader.error_line()) }
-  for name in csv.column_names<Row>() {
+  for name in columns {
     if reader.names.count(heading => heading.trim() == name) > 1 {
       fail Malformed { message: "two columns are named {name}" }
     }
   }
+}
+
+// What `trim_cells` takes off each cell and each heading.
+const padding = ascii_set(" \t")
+
+// A column that's missing isn't empty, so that decoding the row says what's wrong with the header.
+fn is_empty_cell(reader: csv.LineReader, name: Str) -> Bool {
+  reader.names.find_where(heading => heading.trim_chars(padding) == name) is some(column)
+    and reader.row[column].trim_chars(padding).is_empty()
 }
 
 fn not_csv(kind: csv.ErrorKind, line: Int) -> Malformed {

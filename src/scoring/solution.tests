@@ -50,6 +50,37 @@ test "a bad file of legs is refused, with the reason" {
   expect leg_problem("{leg_header}1.5,A,B,0,0\n") == "leg: must be a whole number, on line 2"
 }
 
+test "a row is skipped if its scored cells are empty, wherever they are and however padded" {
+  empty = each(",,", "my notes, ,  ", ",\t,", `"a,b",""," "`, "\"two\nlines\",,")
+  stations =
+    read_stations("note, gravity_ugal ,\tstation\n{empty}\n,1,BASE\n{empty}\n,2,A\n{empty}")
+  expect stations == read_stations("{station_header}BASE,1\nA,2\n")
+}
+
+test "line numbers count the rows that are skipped" {
+  expect station_problem("{station_header},\nBASE,1\n , \nA,2\n,\nA,2\n")
+    == "station A is listed twice, on line 7"
+  expect leg_problem("{leg_header},,,,\n1,A,B,2,\n")
+    == "tare_ugal: is empty, but must be a number, on line 3"
+}
+
+test "empty rows don't make a file of stations or legs" {
+  expect station_problem("{station_header}BASE,1\n,\n") == "BASE and another station are needed"
+  expect leg_problem("{leg_header},,,,\n") == "there are no legs"
+}
+
+test "an empty row with the wrong number of cells is refused" {
+  expect leg_problem("{leg_header}1,A,B,0,0\n{each(" ", ",,,", ",,,,,")}\n")
+    == "a row has a different number of cells than the header, on line 3"
+}
+
+test "a header without the scored columns is refused, and doesn't make the rows empty" {
+  header = each("Station,Gravity_ugal\nBASE,1", "station;gravity_ugal\nBASE;1", ",\n,")
+  expect station_problem(header).starts_with("station: there's no column with this name")
+  expect station_problem("station,gravity\n,1\n")
+    .starts_with("gravity_ugal: there's no column with this name")
+}
+
 test "a column that's needed can't be given twice" {
   expect station_problem("station,gravity_ugal,gravity_ugal\nBASE,0,0\nA,1,2\n")
     == "two columns are named gravity_ugal"
