@@ -97,7 +97,7 @@ fn save(made: Dataset, folder: Path) {
 fn print_score(truth: Path, answer: Path) -> u8 {
   claim never uses files except [io.read]
 
-  scored = score.compare(load(truth), load(answer)) catch e {
+  scored = score.compare(load_truth(truth), load(answer)) catch e {
     return match e {
       io.Error(error) => io.report(file_error, "gravsim: {error}")
       BadFile(bad) =>
@@ -111,6 +111,22 @@ fn print_score(truth: Path, answer: Path) -> u8 {
 }
 
 data BadFile { path: Path, problem: Text }
+
+// An answer's names have to be the truth's, so this rules out an empty one there too.
+fn load_truth(folder: Path) -> Solution {
+  truth = load(folder)
+  if truth.stations.has("") {
+    fail BadFile { path: "{folder}/stations.csv", problem: "a station's name is empty" }
+  }
+
+  for number, leg in truth.legs {
+    if leg.from.is_empty() or leg.to.is_empty() {
+      fail BadFile { path: "{folder}/legs.csv", problem: "leg {number}'s from or to is empty" }
+    }
+  }
+
+  truth
+}
 
 fn load(folder: Path) -> Solution {
   Solution {

@@ -497,3 +497,37 @@ test "no empty row changes a score, in any of the four files" (rows: EmptyRows) 
     expect plain.exit_code == 0 and run_command("score gappy/truth gappy/answer") == plain
   })
 }
+
+test "a truth with an empty name is refused, with the reason" with scenarios {
+  (from, to, message) = each(
+    ("R1C2,980", ",980", "truth/stations.csv: a station's name is empty"),
+    ("4,R1C2,BASE", "4,R1C2,", "truth/legs.csv: leg 4's from or to is empty"),
+  )
+  with_tool(() => {
+    write_solution("truth", three_stations.replace(from, to), one_tare.replace(from, to))
+    expect run_command("score truth truth") == refusal(1, message)
+  })
+}
+
+test "a row with only some of its scored cells empty is refused, in any file" with scenarios {
+  (row, gappy_row) = each(
+    ("R1C2,980477000", ",980477000"),
+    ("R1C2,980477000", "R1C2, "),
+    ("2,R1C2,R1C3,3,100", ",R1C2,R1C3,3,100"),
+    ("2,R1C2,R1C3,3,100", "2,,R1C3,3,100"),
+    ("2,R1C2,R1C3,3,100", "2,R1C2, ,3,100"),
+    ("2,R1C2,R1C3,3,100", "2,R1C2,R1C3,,100"),
+    ("2,R1C2,R1C3,3,100", "2,R1C2,R1C3,3,"),
+  )
+  folders = each("whole gappy", "gappy whole", "gappy gappy")
+  with_tool(() => {
+    write_solution("whole", three_stations, one_tare)
+    write_solution(
+      "gappy",
+      three_stations.replace(row, gappy_row),
+      one_tare.replace(row, gappy_row),
+    )
+    result = run_command("score {folders}")
+    expect result.exit_code == 1 and result.stdout == ""
+  })
+}
