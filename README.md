@@ -51,6 +51,11 @@ seed too large to guess. Here's the score of an answer that's right but for one 
 The score asks for each tare's leg. So in a circuit or a ladder that's partly a guess, even for a
 perfect reducer.
 
+The map is flat, and a grid may be up to 1000 km along a side. At the far corner of the widest, the
+error is 2%: neighbours in a column that are 100 km apart by their metres are 102 km apart by their
+degrees. The grid is also skewed there, so a diagonal is out by about 10%. The buried bodies go by
+the metres.
+
 ## The files
 
 An occupation is one visit to a station, and leg n carries the meter from occupation n to
@@ -77,6 +82,9 @@ A reducer writes a folder with its own stations.csv and legs.csv, in the truth's
 station and every leg once. Rows and columns may be in any order, other columns are ignored, and
 values may have fractions. A row whose scored cells are all empty or only spaces, as spreadsheets
 leave, is skipped. An empty cell is never taken as 0. test/reduce.py has a small reducer.
+
+Keep the truth outside the answer's folder. `score` follows a link that stays inside that folder, so
+an answer could otherwise link to the truth and score perfectly.
 
 - An error is the answer less the truth. Stations are compared relative to `BASE`, so any datum
   will do.
