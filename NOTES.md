@@ -7,7 +7,7 @@ None.
 1. Every reading, in whole microgals, is exactly its station's signal plus the tide, the drift and
    all the tares before it.
 2. A tare only happens while the meter is carried from one station to a different one, and never
-   during an occupation.
+   during an occupation or a night.
 3. The meter starts and ends at the base, comes back to it after each loop, and misses no station.
 4. The same seed and options give byte-identical files.
 5. The truth scored against itself has zero error on every station and leg, and a wrong or
@@ -19,13 +19,17 @@ None.
    out.
 9. A survey whose options name its pattern keeps its bytes from one version to the next, so an old
    truth/options.txt still makes its survey again.
+10. Every field day opens and closes at the base, holds only whole loops, and lasts at most
+    `--day-hours`.
+11. Working in days never changes a station's true value, or the tare of any carried leg.
+12. Only a night joins a station to itself.
 
 ## Other rules
 - A loop plan is how many stations a loop covers, the pattern in which they're visited, and how many
   readings are taken at each visit. The pattern is `step` unless another is named.
 - The physical model has two limits, and a plan beyond them is refused. A grid is at most 1000 km
-  along a side, since the map is flat. A survey ends before 2100, which is as far as the tide has
-  been checked.
+  along a side, since the map is flat. A survey ends before 2100, nights included, which is as far
+  as the tide has been checked.
 - The "terrain signal" is all of a station's gravity, including normal gravity, so readings are near
   980,000,000 µGal and a student can carry on to a Bouguer anomaly.
 - Any seed is accepted, with no warning, however easy it is to guess.
@@ -36,9 +40,22 @@ None.
 - A survey has at least two stations, and the spacing is in whole millimetres.
 - The base is the grid's south-west corner, at 45°N 7°E. R2C5 is in the second row from the south
   and the fifth column from the west. The route runs along each row and back along the next.
-- A survey starts at 07:00 UTC on a day in 2025 that the seed chooses, and goes on with no breaks
-  for the night. The crew walks or drives, and takes one to two minutes to level the meter.
-- The occupation of the base that closes one loop also opens the next.
+- A survey starts at 07:00 UTC on a day in 2025 that the seed chooses. Without `--day-hours` it
+  goes on with no breaks for the night. The crew walks or drives, and takes one to two minutes to
+  level the meter.
+- The occupation of the base that closes one loop also opens the next, unless a night comes between.
+- `--day-hours` is above 0 and below 24, in whole hundredths of an hour. As with `--spacing`, it's the
+  value that counts and not its spelling, so 8.000 is 8, and 8.001 is refused.
+- Field days begin at 07:00 UTC on consecutive dates, and end a minute after their last reading. A
+  loop waits for tomorrow only if today would otherwise last over `--day-hours`. The visit to the
+  base inside a step loop never ends a day.
+- A night runs from a day's end to the next 07:00, and is a leg from BASE to BASE. A quarter of it
+  counts as time on the drift curve, and all of it for the tide.
+- A survey in days has the bodies, the carried legs' durations and the first day's readings of the
+  same survey without them.
+- A plan is refused if a loop wouldn't fit in a day of its own. The message gives the hours that the
+  longest loop needs, rounded up, and says that no day is long enough if that's 24.00 or more. It
+  always suggests a smaller `--loop`, even at `--loop 1`.
 - The hills and the buried bodies are in proportion to the grid, and every body is below the ground.
 - With the same seed, size and spacing, another loop plan surveys the same ground. A higher
   `--tare-chance` keeps the tares of a lower one, and changes nothing else.
