@@ -61,7 +61,7 @@ fn generate(folder: Path, options: GenerateOptions) -> u8 {
   claim if result == 0 { file_trees.save_tree_with returned _ }
 
   made = Dataset.new(options.plan()) catch e {
-    return io.report(usage_error, "gravsim: {e.message}")
+    return io.report(usage_error, "gravsim: {e.message()}")
   }
 
   save(made, folder) catch e { return io.report(file_error, "gravsim: {e.detail()}") }
@@ -77,6 +77,7 @@ fn GenerateOptions.plan(self) -> Plan {
     pattern: @pattern,
     readings_per_occupation: @readings,
     tare_chance: @tare_chance,
+    day_hours: none,
   }
 }
 

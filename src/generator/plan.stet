@@ -5,6 +5,8 @@ pub type Count = Int where it >= 1, "must be at least 1"
 pub type Metres = Decimal(3)
 pub type Spacing = Metres where it > 0, "must be above 0"
 pub type Chance = F64 where 0.0 <= it <= 1.0, "must be from 0 to 1"
+pub type Hours = Decimal(2)
+pub type DayHours = Hours where 0 < it < 24, "must be above 0 and below 24"
 
 // The stations form a grid, with columns from west to east and rows from south to north.
 pub data GridSize { columns: Count, rows: Count } where columns > 1 or rows > 1
@@ -39,12 +41,21 @@ pub data Plan {
   pattern: Pattern,
   readings_per_occupation: Count,
   tare_chance: Chance,
+  day_hours: DayHours?,  // Without this, the crew works around the clock.
 }
 
-// Why a plan is beyond what the physical model can describe.
-pub table Unworkable | message: LogLine {
-  too_wide           | "the grid is over 1000 km along a side, which is too much for a flat map"
-  too_long           | "the survey would run into the year 2100, where the tide model ends"
+// Why a plan is beyond what the physical model can describe, or the crew can do.
+pub type Unworkable = too_wide | too_long | day_too_short(least: Hours)
+
+pub fn Unworkable.message(self) -> LogLine {
+  match self {
+    :too_wide => "the grid is over 1000 km along a side, which is too much for a flat map"
+    :too_long => "the survey would run into the year 2100, where the tide model ends"
+    :day_too_short(least) if least < 24 =>
+      "the longest loop needs --day-hours {least} or more; allow that, or try a smaller --loop"
+    :day_too_short(least) =>
+      "no day is long enough for the longest loop, which needs {least} hours; try a smaller --loop"
+  }
 }
 
 expect GridSize.read("8x6") == GridSize { columns: 8, rows: 6 }

@@ -90,6 +90,25 @@ pub fn stops(station_count: Size, per_loop: Count, pattern: Pattern) -> List<Siz
   stops
 }
 
+// Returns true if one loop closes at this position in the route, and another opens. The visit to
+// the base inside a step loop differs in that the meter goes back the way it came.
+pub fn is_between_loops(stops: [Size], position: Size) -> Bool {
+  0 < position < stops.size - 1
+    and stops[position] == base
+    and stops[position - 1] != stops[position + 1]
+}
+
+// Returns the position at which the loop that opens at `start` closes.
+pub fn end_of_loop(stops: [Size], start: Size) -> Size {
+  require start < stops.size - 1
+
+  for position in start + 1..stops.size {
+    if is_between_loops(stops, position) { return position }
+  }
+
+  stops.size - 1
+}
+
 // The meter is never away from the base for more stations than were asked for: the numbers of any
 // two stations on one trip are less than `per_loop` apart.
 pub proof fn no_trip_is_too_long(stops: [Size], per_loop: Count, first: Size, last: Size) {

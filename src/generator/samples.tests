@@ -9,6 +9,7 @@ pub const sample_plan = Plan {
   pattern: :circuit,
   readings_per_occupation: 3,
   tare_chance: 0.1,
+  day_hours: none,
 }
 
 pub type Few = Int where 1 <= it <= 5
@@ -48,5 +49,6 @@ pub fn SmallPlan.plan(self) -> Plan {
     pattern: @pattern,
     readings_per_occupation: @readings,
     tare_chance: @roughness.tare_chance,
+    day_hours: none,
   }
 }

@@ -1,4 +1,4 @@
-// When each occupation begins. The crew works around the clock.
+// When each occupation begins, if the crew works around the clock.
 import random
 import ./plan { Plan, Unworkable }
 import ./route
@@ -10,8 +10,8 @@ const walking_speed = 1.25  // m/s
 const driving_speed = 12.0  // m/s
 const loading_seconds = 240.0
 
-const earliest_start = Moment.from_ms(1_735_714_800_000)  // 07:00 UTC on 1 January 2025.
-const tide_model_end = Moment.from_ms(4_102_444_800_000)  // The start of 2100.
+const earliest_start = Moment.from_ms(1_735_714_800_000)      // 07:00 UTC on 1 January 2025.
+pub const tide_model_end = Moment.from_ms(4_102_444_800_000)  // The start of 2100.
 
 // Returns true if the plan would outlast the tide model even with no travel. That's known at once,
 // whereas `arrivals` needs the whole route in memory.
@@ -33,12 +33,15 @@ pub fn arrivals(plan: Plan, stops: [Size], edit rng: random.Rng) -> List<Moment>
     }
 
     arrivals.push(now)
-    now += reading_interval * plan.readings_per_occupation
+    now += occupation_length(plan)
     if now > tide_model_end { fail Unworkable.too_long }
   }
 
   arrivals
 }
+
+// An occupation lasts until the end of its last reading.
+pub fn occupation_length(plan: Plan) -> Duration { reading_interval * plan.readings_per_occupation }
 
 fn distance(plan: Plan, from: Size, to: Size) -> F64 {
   ((column, row), (next_column, next_row)) =
