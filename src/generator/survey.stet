@@ -1,8 +1,9 @@
 // Walks the meter through a plan's loops, and keeps all that's true of each reading.
 import random
+import ./days
 import ./ground { Body, Ground, Station, whole_microgals }
 import ./meter { Drift }
-import ./plan { Plan, Unworkable }
+import ./plan { Count, Plan, Unworkable }
 import ./route
 import ./tide
 import ./timetable
@@ -17,7 +18,19 @@ pub data Reading { at: Moment, signal: Int, tide: Int, drift: Int, tares: Int, v
 
 // One visit to a station, which is given by its position in `Survey.stations`. No proof covers the
 // shape of the tide or of the drift curve, so a jump in either is caught here, as the program runs.
-pub data Occupation { station: Size, readings: List<Reading> } where has_no_jump(readings)
+pub data Occupation {
+  station: Size,
+  day: Count,
+  rested: Duration,  // The total of the nights so far.
+  readings: List<Reading>,
+} where has_no_jump(readings)
+
+// The last reading takes as long as the others.
+pub fn Occupation.end(self) -> Moment {
+  require @readings.size > 0
+
+  @readings[@readings.size - 1].at + timetable.reading_interval
+}
 
 fn has_no_jump(readings: [Reading]) -> Bool {
   every index in 1..readings.size {
@@ -25,7 +38,8 @@ fn has_no_jump(readings: [Reading]) -> Bool {
   }
 }
 
-// Leg n carries the meter from occupation n to occupation n + 1, and `leg_tares[n]` is its tare.
+// Leg n goes from occupation n to occupation n + 1, and `leg_tares[n]` is its tare. It's a night if
+// those are on different days, and otherwise the meter is carried.
 pub type Survey {
   pub readonly bodies: List<Body>,
   pub readonly stations: List<Station>,
@@ -51,16 +65,22 @@ pub type Survey {
   // All the readings lie on one drift curve, which starts at the first of them.
   claim every visit in @occupations {
     every reading in visit.readings {
-      reading.drift == @drift.after(reading.at - @occupations[0].readings[0].at)
+      reading.drift
+        == @drift.after(drift_time(reading.at - @occupations[0].readings[0].at, visit.rested))
     }
   }
   // A reading has the tares of the legs before its occupation, and no others.
   claim every index, visit in @occupations {
     every reading in visit.readings { reading.tares == @leg_tares[..index].sum() }
   }
-  // Every leg goes from one station to a different one.
+  // A carried leg goes from one station to a different one. A night is at the base, with no tare.
   claim every leg in 0..@leg_tares.size {
-    @occupations[leg].station != @occupations[leg + 1].station
+    (from, to) = (@occupations[leg], @occupations[leg + 1])
+    if from.day == to.day {
+      from.station != to.station
+    } else {
+      from.station == route.base and to.station == route.base and @leg_tares[leg] == 0
+    }
   }
 
 spec fn tide_at(station: Station, at: Moment) -> Int {
@@ -99,10 +119,18 @@ pub fn Survey.new(plan: Plan) -> Survey {
     )
   }
 
-  // The walk is the plan's route, so all that's claimed of that holds here too.
+  // Apart from the mornings after each night, the walk is the plan's route, so all that's claimed
+  // of that holds here too.
   claim if succeeds {
-    result.occupations.map(visit => visit.station)
-      == route.stops(result.stations.size, plan.stations_per_loop, plan.pattern)
+    planned = route.stops(result.stations.size, plan.stations_per_loop, plan.pattern)
+    nights = result.occupations[result.occupations.size - 1].day - 1
+    result.occupations.size == planned.size + nights and every index, visit in result.occupations {
+      planned.get(index - (visit.day - 1)) == visit.station
+    }
+  }
+
+  claim if succeeds and plan.day_hours is none {
+    every visit in result.occupations { visit.day == 1 }
   }
 
   longest_side = F64(max(plan.size.columns, plan.size.rows) - 1) * F64(plan.spacing)
@@ -113,18 +141,24 @@ pub fn Survey.new(plan: Plan) -> Survey {
   var drift_rng = Stream.drift.open(plan), tare_rng = Stream.tares.open(plan)
   station_count = plan.size.columns * plan.size.rows
   stops = route.stops(station_count, plan.stations_per_loop, plan.pattern)
-  arrivals = timetable.arrivals(plan, stops, edit timetable_rng)
+  visits = days.schedule(plan, stops, timetable.arrivals(plan, stops, edit timetable_rng))
+  start = visits[0].arrival
 
   ground = Ground.new(plan, edit ground_rng)
   stations = List.filled_by(station_count, index => ground.station(plan, index))
   drift = Drift.new(edit drift_rng)
-  leg_tares =
-    List.filled_by(stops.size - 1, _ => meter.tare_on_leg(plan.tare_chance, edit tare_rng))
 
-  var occupations = List<Occupation>(), tares = 0
-  for index, stop in stops {
+  // A night draws no tare, so each carried leg has the same one with or without days.
+  carried_tares =
+    List.filled_by(stops.size - 1, _ => meter.tare_on_leg(plan.tare_chance, edit tare_rng))
+  leg_tares = List.filled_by(visits.size - 1, leg => {
+    if visits[leg].day == visits[leg + 1].day { carried_tares[visits[leg].position] } else { 0 }
+  })
+
+  var occupations = List<Occupation>(), tares = 0, rested = 0s
+  for index, next in visits {
     invariant occupations.size == index
-    invariant if index < stops.size { tares == leg_tares[..index].sum() }
+    invariant if index < visits.size { tares == leg_tares[..index].sum() }
     invariant every earlier, visit in occupations {
       every reading in visit.readings { reading.tares == leg_tares[..earlier].sum() }
     }
@@ -135,29 +169,43 @@ pub fn Survey.new(plan: Plan) -> Survey {
       }
     }
 
-    invariant if index > 0 { occupations[0].readings[0].at == arrivals[0] }
+    invariant if index > 0 { occupations[0].readings[0].at == start }
     invariant every visit in occupations {
-      every reading in visit.readings { reading.drift == drift.after(reading.at - arrivals[0]) }
+      every reading in visit.readings {
+        reading.drift == drift.after(drift_time(reading.at - start, visit.rested))
+      }
     }
 
+    if occupations.last() is some(evening) and evening.day != next.day {
+      rested += next.arrival - evening.end()
+    }
+
+    stop = stops[next.position]
     readings = List.filled_by(plan.readings_per_occupation, number => {
-      at = arrivals[index] + timetable.reading_interval * number
-      read_meter(stations[stop], at, drift.after(at - arrivals[0]), tares)
+      at = next.arrival + timetable.reading_interval * number
+      read_meter(stations[stop], at, drift.after(drift_time(at - start, rested)), tares)
     })
 
-    occupations.push(Occupation { station: stop, readings })
+    occupations.push(Occupation { station: stop, day: next.day, rested, readings })
     if index < leg_tares.size { tares += leg_tares[index] }
   }
 
-  prove occupations.size == stops.size
-  prove every index in 0..stops.size { occupations[index].station == stops[index] }
-  prove occupations.map(visit => visit.station) == stops
+  prove occupations.size == visits.size
+  prove every index in 0..visits.size {
+    occupations[index].station == stops[visits[index].position]
+  }
+
   prove every station in 0..station_count {
     any visit in occupations { visit.station == station }
   }
 
   Survey { bodies: ground.bodies, stations, occupations, leg_tares, drift }
 }
+
+// A resting meter drifts more slowly, so only a quarter of its rest counts as time on its curve.
+fn drift_time(elapsed: Duration, rested: Duration) -> Duration { elapsed - rested + rested / 4 }
+
+expect drift_time(8h + 16h, 16h) == 8h + 4h
 
 // Each part is rounded before they're added, so that the whole numbers add up exactly.
 fn read_meter(station: Station, at: Moment, drift: Int, tares: Int) -> Reading {
@@ -179,7 +227,8 @@ pub proof fn no_tare_during_an_occupation(survey: Survey, visit: Size, first: Si
   spec b = survey.occupations[visit].readings[second]
   spec station = survey.stations[survey.occupations[visit].station]
   spec start = survey.occupations[0].readings[0].at
+  spec rested = survey.occupations[visit].rested
   claim a.value - a.tide - a.drift == b.value - b.tide - b.drift
-  claim a.value - tide_at(station, a.at) - survey.drift.after(a.at - start)
-    == b.value - tide_at(station, b.at) - survey.drift.after(b.at - start)
+  claim a.value - tide_at(station, a.at) - survey.drift.after(drift_time(a.at - start, rested))
+    == b.value - tide_at(station, b.at) - survey.drift.after(drift_time(b.at - start, rested))
 }

@@ -1,4 +1,4 @@
-import ./plan { GridSize }
+import ./plan { DayHours, GridSize, Hours }
 import ./samples { SmallPlan, sample_plan }
 
 fn Survey.readings(self) -> List<Reading> { @occupations.flat_map(visit => copy visit.readings) }
@@ -90,4 +90,105 @@ test "a survey that would outlast the tide model is refused" {
     spacing: 5000,
     stations_per_loop: 1,
   }) fails Unworkable.too_long
+}
+
+// An occupation in a model of the rules for days, with its time on the drift curve.
+data ModelVisit { station: Size, day: Int, at: Moment, on_curve: Duration, tares: Int }
+data ModelLeg { to: Size, taken: Duration, tare: Int }
+
+// Returns the legs of each loop, which it tells apart by counting the returns to the base.
+fn model_loops(plan: Plan, unbroken: Survey) -> List<List<ModelLeg>> {
+  returns_per_loop = if plan.pattern is :step { 2 } else { 1 }
+  var loops = List<List<ModelLeg>>(), returns = 0
+  for leg, tare in unbroken.leg_tares {
+    (from, to) = (unbroken.occupations[leg], unbroken.occupations[leg + 1])
+    if loops.size == returns / returns_per_loop { loops.push([]) }
+    taken = to.readings[0].at - from.readings[0].at
+    loops[loops.size - 1].push(ModelLeg { to: to.station, taken, tare })
+    if to.station == 0 { returns += 1 }
+  }
+
+  loops
+}
+
+fn model_time(legs: [ModelLeg]) -> Duration { 1s * legs.sum(leg => leg.taken.seconds()) }
+
+// Follows the crew through the days with a watch.
+fn model_visits(plan: Plan, unbroken: Survey, limit: Duration) -> List<ModelVisit> {
+  var dawn = unbroken.occupations[0].readings[0].at
+  var now = ModelVisit { station: 0, day: 1, at: dawn, on_curve: 0s, tares: 0 }
+  var visits: List<ModelVisit> = [now]
+  stay = 1m * plan.readings_per_occupation
+  for legs in model_loops(plan, unbroken) {
+    if now.at + model_time(legs) + stay > dawn + limit {
+      dawn += 24h
+      night = dawn - (now.at + stay)
+      now = ModelVisit {
+        ..now,
+        day: now.day + 1,
+        at: dawn,
+        on_curve: now.on_curve + stay + night / 4,
+      }
+
+      visits.push(now)
+    }
+
+    for leg in legs {
+      now.station = leg.to
+      now.at += leg.taken
+      now.on_curve += leg.taken
+      now.tares += leg.tare
+      visits.push(now)
+    }
+  }
+
+  visits
+}
+
+// Tries a day that's `spare` hundredths of an hour longer than the least that would do.
+fn expect_days_as_modelled(plan: Plan, spare: Int) {
+  unbroken = Survey.new(plan)
+  longest = model_loops(plan, unbroken).map(legs => model_time(legs)).max() else panic("no loops")
+  least = ((longest.seconds() + 60 * plan.readings_per_occupation) * 100).ceil_div(3600)
+  hundredths = min(least + spare, 2399)
+  in_days = Plan { ..plan, day_hours: DayHours(Hours.units(hundredths)) }
+  if hundredths < least {
+    expect Survey.new(in_days) fails Unworkable.day_too_short(Hours.units(least))
+    return
+  }
+
+  survey = Survey.new(in_days)
+  expect survey.stations == unbroken.stations and survey.bodies == unbroken.bodies
+  expected = model_visits(plan, unbroken, 1h * hundredths / 100)
+  expect survey.occupations.size == expected.size
+  for index, visit in survey.occupations {
+    model = expected[index]
+    expect visit.station == model.station and visit.day == model.day
+    expect visit.readings.size == plan.readings_per_occupation
+    if visit.day == 1 {
+      expect visit.readings == unbroken.occupations[index].readings
+    }
+
+    for minute, reading in visit.readings {
+      expect reading.at == model.at + 1m * minute and reading.tares == model.tares
+      expect reading.drift == unbroken.drift.after(model.on_curve + 1m * minute)
+    }
+  }
+}
+
+test "a survey in days is the unbroken one, with the model's nights" (small: SmallPlan, spare: u8) {
+  for hundredths in [-1, 0, Int(spare), 2400] { expect_days_as_modelled(small.plan(), hundredths) }
+}
+
+test "so it is at every limit from too short to a single day" {
+  size = GridSize { columns: 4, rows: 3 }
+  plan = Plan {
+    ..sample_plan,
+    size,
+    stations_per_loop: 2,
+    pattern: each(plan.Pattern.all),
+    tare_chance: 1.0,
+  }
+
+  for spare in -1..400 { expect_days_as_modelled(plan, spare) }
 }
