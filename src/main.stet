@@ -4,7 +4,7 @@ import file_trees
 import io
 import system
 import generator/dataset { Dataset }
-import generator/plan { Chance, Count, GridSize, Pattern, Plan, Spacing, Unworkable }
+import generator/plan { Chance, Count, DayHours, GridSize, Pattern, Plan, Spacing, Unworkable }
 import scoring/report
 import scoring/score
 import scoring/solution { Solution }
@@ -22,6 +22,7 @@ data GenerateOptions {
   pattern: Pattern = :step,                           // order of the visits in a loop
   readings: Count = 3,                                // readings at each occupation
   tare_chance: Chance = 0.05,                         // chance of a tare on each leg, from 0 to 1
+  day_hours: DayHours?,                               // work in field days of at most H hours
 }
 
 Command is cli.Cli
@@ -31,6 +32,7 @@ GenerateOptions is cli.Cli {
   spacing as "--spacing METRES"
   stations_per_loop as "--loop N"
   pattern as "--pattern"
+  day_hours as "--day-hours H"
 }
 
 const file_error: u8 = 1
@@ -77,7 +79,7 @@ fn GenerateOptions.plan(self) -> Plan {
     pattern: @pattern,
     readings_per_occupation: @readings,
     tare_chance: @tare_chance,
-    day_hours: none,
+    day_hours: @day_hours,
   }
 }
 

@@ -21,7 +21,15 @@ fn survey_files(folder: Str) -> List<Text> {
   dataset.File.all.map(file => contents("{folder}/{file.path}"))
 }
 
-data ReadingRow { reading: Int, occupation: Int, time: Text, station: Text, gravity_ugal: Int }
+data ReadingRow {
+  reading: Int,
+  occupation: Int,
+  time: Text,
+  station: Text,
+  gravity_ugal: Int,
+  day: Int = 1,
+}
+
 data StationRow { station: Text, gravity_ugal: Int }
 data LegRow { leg: Int, from: Text, to: Text, drift_ugal: Int, tare_ugal: Int }
 data PartsRow { reading: Int, signal_ugal: Int, tide_ugal: Int, drift_ugal: Int, tares_ugal: Int }
@@ -31,9 +39,14 @@ StationRow is csv.Csv
 LegRow is csv.Csv
 PartsRow is csv.Csv
 
+fn reading_rows(folder: Str) -> List<ReadingRow> {
+  options = csv.RecordOptions { allow_missing: ["day"] }
+  csv.decode<ReadingRow>(contents("{folder}/readings.csv"), ',', options)
+}
+
 // Checks the spec's rules on the files alone, as someone who had only those would.
 fn expect_consistent_files(folder: Str) {
-  readings = csv.decode<ReadingRow>(contents("{folder}/readings.csv"), ',')
+  readings = reading_rows(folder)
   parts = csv.decode<PartsRow>(contents("{folder}/truth/parts.csv"), ',')
   legs = csv.decode<LegRow>(contents("{folder}/truth/legs.csv"), ',')
   stations = csv.decode<StationRow>(contents("{folder}/truth/stations.csv"), ',')
@@ -54,12 +67,18 @@ fn expect_consistent_files(folder: Str) {
     previous = readings[index - 1]
     expect previous.time < row.time
     if row.occupation == previous.occupation {
-      expect row.station == previous.station
+      expect row.station == previous.station and row.day == previous.day
     } else {
       leg = legs[previous.occupation - 1]
       expect leg.leg == previous.occupation and row.occupation == previous.occupation + 1
-      expect leg.from == previous.station and leg.to == row.station and leg.from != leg.to
+      expect leg.from == previous.station and leg.to == row.station
       expect part.drift_ugal == legs_before.sum(each_leg => each_leg.drift_ugal)
+      if row.day == previous.day {
+        expect leg.from != leg.to
+      } else {
+        expect row.day == previous.day + 1 and row.time.ends_with("T07:00:00.000Z")
+        expect leg.from == "BASE" and leg.to == "BASE" and leg.tare_ugal == 0
+      }
     }
   }
 }
@@ -68,15 +87,19 @@ test "the files add up exactly, with tares only between stations" with scenarios
   pattern = each(Pattern.all)
   shape = each("--size 2x1", "--size 1x4 --loop 1 --readings 1", "--size 4x3 --loop 5")
   chance = each("0", "0.4", "1")
+  options = "--seed 5 --pattern {pattern.name} {shape} --tare-chance {chance}"
   with_tool(() => {
-    run_cleanly("generate s --seed 5 --pattern {pattern.name} {shape} --tare-chance {chance}")
+    run_cleanly("generate s {options}")
     expect_consistent_files("s")
+    run_cleanly("generate days {options} --day-hours 1.9")
+    expect_consistent_files("days")
   })
 }
 
 test "the same seed and options give the same files, and the truth records them" with scenarios {
   options = "--seed 18446744073709551615 --size 3x4 --spacing 2.5 --loop 4 --pattern ladder"
     + " --readings 2 --tare-chance 0.25"
+    + each("", " --day-hours 0.75")
   with_tool(() => {
     run_cleanly("generate a {options}")
     run_cleanly("generate b {options}")
@@ -92,7 +115,7 @@ test "each option reaches the survey, and the defaults are the README's" with sc
   with_tool(() => {
     run_cleanly("generate given {given}")
     expect contents("given/truth/options.txt") == "{given}\n"
-    readings = csv.decode<ReadingRow>(contents("given/readings.csv"), ',')
+    readings = reading_rows("given")
     expect readings.size == 11 * 5
     expect readings.filter(row => row.reading % 5 == 1).map(row => row.station).join(" ")
       == "BASE R1C2 R1C3 R2C3 R2C2 R2C3 R1C3 R1C2 BASE R2C1 BASE"
@@ -116,6 +139,12 @@ test "with no pattern, generate prints and writes what the step pattern does" wi
 test "the help names the default pattern" with scenarios {
   with_tool(() => {
     expect run_command("generate --help").stdout.contains("(step by default)")
+  })
+}
+
+test "the help lists --day-hours" with scenarios {
+  with_tool(() => {
+    expect run_command("generate --help").stdout.contains("--day-hours H")
   })
 }
 
@@ -170,6 +199,14 @@ test "a bad plan is refused, and nothing is written" with scenarios {
     ("--loop 0", "--loop: must be at least 1 (see --help)"),
     ("--readings 0", "--readings: must be at least 1 (see --help)"),
     ("--tare-chance 1.5", "--tare-chance: must be from 0 to 1 (see --help)"),
+    ("--day-hours 0", "--day-hours: must be above 0 and below 24 (see --help)"),
+    ("--day-hours -8", "--day-hours: must be above 0 and below 24 (see --help)"),
+    ("--day-hours 24", "--day-hours: must be above 0 and below 24 (see --help)"),
+    (
+      "--day-hours 8.001",
+      "--day-hours has to be a number with at most 2 decimal places (see --help)",
+    ),
+    ("--day-hours 8h", "--day-hours has to be a number with at most 2 decimal places (see --help)"),
     ("--spacing 900000", "the grid is over 1000 km along a side, which is too much for a flat map"),
     ("--readings 9000000", "the survey would run into the year 2100, where the tide model ends"),
   )
@@ -197,6 +234,103 @@ test "generate sums up the survey" with scenarios {
     expect run_command("generate s --seed 7") == CommandResult { stdout: step_summary }
     expect run_command("generate c --seed 7 --pattern circuit")
       == CommandResult { stdout: circuit_summary }
+  })
+}
+
+test "generate sums up the field days" with scenarios {
+  small = "--seed 18 --size 4x3 --loop 4 --pattern circuit"
+  (options, summary) = each(
+    (
+      "--seed 7 --day-hours 8",
+      """
+        456 readings at 48 stations, over 51.9 hours from 2025-09-22
+        3 field days, the longest 6.21 hours
+        8 tares on 151 legs
+        standard deviation in uGal: signal 2483, tide 34, drift 246, tares 136
+
+        """,
+    ),
+    (
+      "{small} --day-hours 1.6",
+      """
+        45 readings at 12 stations, over 1.6 hours from 2025-04-29
+        1 field day, the longest 1.60 hours
+        1 tare on 14 legs
+        standard deviation in uGal: signal 633, tide 22, drift 15, tares 40
+
+        """,
+    ),
+    (
+      "{small} --day-hours 1.59",
+      """
+        48 readings at 12 stations, over 24.5 hours from 2025-04-29
+        2 field days, the longest 1.14 hours
+        1 tare on 15 legs
+        standard deviation in uGal: signal 619, tide 19, drift 85, tares 41
+
+        """,
+    ),
+    (
+      "--seed 7 --day-hours 2.13 --tare-chance 1",
+      """
+        471 readings at 48 stations, over 169.8 hours from 2025-09-22
+        8 field days, the longest 2.13 hours
+        149 tares on 156 legs
+        standard deviation in uGal: signal 2458, tide 32, drift 531, tares 498
+
+        """,
+    ),
+  )
+  with_tool(() => {
+    expect run_command("generate a {options}") == CommandResult { stdout: summary }
+    expect run_command("generate b {options}") == CommandResult { stdout: summary }
+    expect survey_files("a") == survey_files("b")
+    expect_consistent_files("a")
+  })
+}
+
+const loop_a_day = "--spacing 0.001 --loop 1 --pattern circuit --readings 1 --day-hours 0.12"
+
+test "thousands of field days take a comma" with scenarios {
+  with_tool(() => {
+    summary = run_command("generate s --seed 7 --size 1201x1 {loop_a_day}").stdout
+    expect summary.lines()[1] == "1,200 field days, the longest 0.12 hours"
+  })
+}
+
+test "a single field day only adds the day's column and the option" with scenarios {
+  with_tool(() => {
+    run_cleanly("generate plain --seed 7")
+    run_cleanly("generate day --seed 7 --day-hours 23.99")
+    for file in dataset.File.all {
+      plain = contents("plain/{file.path}")
+      expect contents("day/{file.path}") == match file {
+        :readings => plain.replace("\n", ",1\n").replace("ugal,1\n", "ugal,day\n")
+        :options => plain.replace("\n", " --day-hours 23.99\n")
+        :stations | :legs | :parts | :bodies => plain
+      }
+    }
+  })
+}
+
+test "a plan that can't be done in days is refused, and nothing is written" with scenarios {
+  (options, message) = each(
+    (
+      "--day-hours 2.12",
+      "the longest loop needs --day-hours 2.13 or more; allow that, or try a smaller --loop",
+    ),
+    (
+      "--size 2x1 --spacing 0.001 --pattern circuit --readings 500 --day-hours 23.99",
+      "no day is long enough for the longest loop, which needs 25.06 hours; try a smaller --loop",
+    ),
+    (
+      "--size 200x200 {loop_a_day}",
+      "the survey would run into the year 2100, where the tide model ends",
+    ),
+  )
+  with_tool(() => {
+    expect run_command("generate s --seed 7 {options}") == refusal(2, message)
+    expect read_file("s/readings.csv") is none
   })
 }
 
@@ -410,6 +544,50 @@ test "a tare is found if it's off by less than half after rounding" with scenari
     write_solution("truth", three_stations, four_legs(["100", "-100", "21", "100"]))
     write_solution("answer", three_stations, four_legs(["50.001", "-149.999", "10.501", "50.0004"]))
     expect run_command("score truth answer") == CommandResult { stdout: expected }
+  })
+}
+
+test "a night is scored like any other leg, and a tare on it is spurious" with scenarios {
+  legs = """
+    leg,from,to,drift_ugal,tare_ugal
+    1,BASE,R1C2,2,0
+    2,R1C2,BASE,3,-60
+    3,BASE,BASE,148,0
+    4,BASE,R1C3,2,0
+    5,R1C3,BASE,3,0
+
+    """
+  expected = """
+    station  gravity     answer   error
+    BASE           0      0.000   0.000
+    R1C2       -3000  -3001.000  -1.000
+    R1C3       -1500  -1500.000   0.000
+
+    leg  from  to    drift   answer    error  tare    answer     error
+      1  BASE  R1C2      2    2.000    0.000     0     0.000     0.000
+      2  R1C2  BASE      3    3.000    0.000   -60   -58.000     2.000  found
+      3  BASE  BASE    148  592.000  444.000     0  -444.000  -444.000  spurious
+      4  BASE  R1C3      2    2.000    0.000     0     0.000     0.000
+      5  R1C3  BASE      3    3.000    0.000     0     0.000     0.000
+
+    error in uGal      rms  largest
+    stations         0.707    1.000
+    drift          198.563  444.000
+    tares          198.565  444.000
+    tares: 1 found, 0 missed, 1 spurious
+
+    """
+  with_tool(() => {
+    write_solution("truth", three_stations, legs)
+    write_solution(
+      "answer",
+      "station,gravity_ugal\nBASE,0\nR1C2,-3001\nR1C3,-1500\n",
+      legs.replace("-60", "-58").replace("148,0", "592,-444"),
+    )
+    expect run_command("score truth answer") == CommandResult { stdout: expected }
+
+    write_solution("sleepless", three_stations, legs.replace("3,BASE,BASE,148,0\n", ""))
+    expect run_command("score truth sleepless") == refusal(1, "the answer leaves out leg 3")
   })
 }
 

@@ -23,13 +23,13 @@ pub fn Dataset.new(plan: Plan) -> Dataset fails plan.Unworkable {
   Dataset { plan, survey: Survey.new(plan) }
 }
 
-pub fn Dataset.summary(self) -> Text { summary.describe(@survey) }
+pub fn Dataset.summary(self) -> Text { summary.describe(@plan, @survey) }
 
 // Passes a file's contents to `add`, a line at a time. No cell can need CSV's quotes. Readings,
 // occupations and legs are numbered from 1.
 pub fn Dataset.write<E>(self, file: File, add: fn([u8]) fails E) fails E {
   match file {
-    :readings => write_readings(@survey, add)
+    :readings => write_readings(@plan, @survey, add)
     :stations => write_stations(@survey, add)
     :legs => write_legs(@survey, add)
     :parts => write_parts(@survey, add)
@@ -38,19 +38,20 @@ pub fn Dataset.write<E>(self, file: File, add: fn([u8]) fails E) fails E {
   }
 }
 
-fn write_readings<E>(survey: Survey, add: fn([u8]) fails E) {
-  add(
-    "reading,occupation,time,station,east_m,north_m,elevation_m,latitude,longitude,gravity_ugal\n"
-  )
+fn write_readings<E>(plan: Plan, survey: Survey, add: fn([u8]) fails E) {
+  has_days = plan.day_hours is not none
+  add("reading,occupation,time,station,east_m,north_m,elevation_m,latitude,longitude,gravity_ugal")
+  add(if has_days { ",day\n" } else { "\n" })
   var number = 0
   for index, visit in survey.occupations {
     station = survey.stations[visit.station]
     on_grid = "{station.east},{station.north},{station.elevation}"
     on_globe = "{station.latitude.to_fixed(7)},{station.longitude.to_fixed(7)}"
+    day = if has_days { ",{visit.day}" } else { "" }
     for reading in visit.readings {
       number += 1
       when = "{number},{index + 1},{time.format(reading.at)}"
-      add("{when},{station.name},{on_grid},{on_globe},{reading.value}\n")
+      add("{when},{station.name},{on_grid},{on_globe},{reading.value}{day}\n")
     }
   }
 }
@@ -93,5 +94,7 @@ fn write_bodies<E>(survey: Survey, add: fn([u8]) fails E) {
 fn write_options<E>(plan: Plan, add: fn([u8]) fails E) {
   add("--seed {plan.seed} --size {plan.size} --spacing {plan.spacing}")
   add(" --loop {plan.stations_per_loop} --pattern {plan.pattern.name}")
-  add(" --readings {plan.readings_per_occupation} --tare-chance {plan.tare_chance}\n")
+  add(" --readings {plan.readings_per_occupation} --tare-chance {plan.tare_chance}")
+  if plan.day_hours is some(hours) { add(" --day-hours {hours}") }
+  add("\n")
 }

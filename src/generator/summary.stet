@@ -1,5 +1,7 @@
 // A survey in a few lines, from which a teacher can tell how hard it will be to reduce.
 import time
+import ./days
+import ./plan { Plan }
 import ./survey { Reading, Survey }
 
 // A reading's parts as one vector, in µGal. Statistics are taken of all four at once.
@@ -37,7 +39,15 @@ fn standard_deviation(survey: Survey) -> Parts {
   mean(survey, parts => (parts - centre).map(x => x * x)).map(x => x.sqrt())
 }
 
-pub fn describe(survey: Survey) -> Text {
+fn describe_days(survey: Survey) -> Text {
+  lengths = survey.occupations
+    .chunks_by(visit => visit.day)
+    .map(day => day[day.size - 1].end() - day[0].readings[0].at)
+  longest = days.hours_rounded_up(lengths.max() else panic("a survey has a day"))
+  "{lengths.size.with_noun("field day")}, the longest {longest} hours\n"
+}
+
+pub fn describe(plan: Plan, survey: Survey) -> Text {
   readings = survey.occupations.sum(visit => visit.readings.size).with_commas()
   stations = survey.stations.size.with_commas()
   tares = survey.leg_tares.count(tare => tare != 0).with_noun("tare", "tares")
@@ -45,9 +55,10 @@ pub fn describe(survey: Survey) -> Text {
   last = survey.occupations.last()?.readings.last() else panic("a survey has readings")
   hours = (last.at - first.at).float_seconds() / 3600.0
   spread = standard_deviation(survey).map(x => x.round())
+  days_line = if plan.day_hours is none { "" } else { describe_days(survey) }
   """
     {readings} readings at {stations} stations, over {hours.to_fixed(1)} hours from {time.date(first.at)}
-    {tares} on {survey.leg_tares.size.with_commas()} legs
+    {days_line}{tares} on {survey.leg_tares.size.with_commas()} legs
     standard deviation in uGal: signal {spread.signal}, tide {spread.tide}, drift {spread.drift}, tares {spread.tares}
 
     """
