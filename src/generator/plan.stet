@@ -44,6 +44,8 @@ pub data Plan {
   day_hours: DayHours?,  // Without this, the crew works around the clock.
 }
 
+pub fn Plan.without_days(self) -> Plan { Plan { ..self, day_hours: none } }
+
 // Why a plan is beyond what the physical model can describe, or the crew can do.
 pub type Unworkable = too_wide | too_long | day_too_short(least: Hours)
 

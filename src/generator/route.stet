@@ -32,6 +32,30 @@ pub spec fn returns_after_each_loop(stops: [Size], per_loop: Count) -> Bool {
   }
 }
 
+// Returns true if two stations are covered by the same loop.
+pub spec fn share_a_loop(a: Size, b: Size, per_loop: Count) -> Bool {
+  a != base and b != base and loop_of(a, per_loop) == loop_of(b, per_loop)
+}
+
+// The meter never goes back to an earlier loop. If it leaves the base for another station than the
+// one it came from, then it has gone on to a later loop.
+pub spec fn takes_loops_in_turn(stops: [Size], per_loop: Count) -> Bool {
+  (every later in 0..stops.size {
+    every earlier in 0..later {
+      stops[earlier] == base
+        or stops[later] == base
+        or loop_of(stops[earlier], per_loop) <= loop_of(stops[later], per_loop)
+    }
+  })
+    and every next in 2..stops.size {
+      if stops[next - 1] == base and stops[next - 2] != stops[next] {
+        stops[next - 2] != base
+          and stops[next] != base
+          and loop_of(stops[next - 2], per_loop) < loop_of(stops[next], per_loop)
+      }
+    }
+}
+
 // The step pattern ties a loop's first station to the base twice.
 spec fn base_visits_per_loop(pattern: Pattern) -> Int {
   if pattern is :step { 2 } else { 1 }
@@ -50,6 +74,8 @@ pub fn stops(station_count: Size, per_loop: Count, pattern: Pattern) -> List<Siz
 
   claim returns_after_each_loop(result, per_loop)
 
+  claim takes_loops_in_turn(result, per_loop)
+
   // It doesn't go back in the middle of a loop, unless the pattern says to.
   claim result.count_of(base)
     == 1 + (loop_of(station_count - 1, per_loop) + 1) * base_visits_per_loop(pattern)
@@ -67,6 +93,13 @@ pub fn stops(station_count: Size, per_loop: Count, pattern: Pattern) -> List<Siz
       == 1
         + loops_done * base_visits_per_loop(pattern)
         + if pattern is :step and station > first_in_loop { 1 } else { 0 }
+    invariant every stop in stops { stop < station }
+    invariant every stop in stops { stop == base or loop_of(stop, per_loop) <= loops_done }
+    invariant if station == first_in_loop {
+      every stop in stops { stop == base or loop_of(stop, per_loop) < loops_done }
+    }
+
+    invariant takes_loops_in_turn(stops, per_loop)
 
     prove every member in first_in_loop..=station { loop_of(member, per_loop) == loops_done }
     previous = stops[stops.size - 1]
@@ -98,9 +131,36 @@ pub fn is_between_loops(stops: [Size], position: Size) -> Bool {
     and stops[position - 1] != stops[position + 1]
 }
 
+// So a night that's spent between loops splits none of them.
+pub proof fn no_loop_is_split(
+  stops: [Size],
+  per_loop: Count,
+  before: Size,
+  between: Size,
+  after: Size,
+) {
+  require takes_loops_in_turn(stops, per_loop)
+  require before <= between <= after < stops.size and is_between_loops(stops, between)
+
+  claim not share_a_loop(stops[before], stops[after], per_loop)
+
+  prove loop_of(stops[between - 1], per_loop) < loop_of(stops[between + 1], per_loop)
+}
+
+// Returns true if a loop opens at the position `first`, and closes at `last`.
+pub spec fn is_loop(stops: [Size], first: Size, last: Size) -> Bool {
+  (first == 0 or is_between_loops(stops, first))
+    and (last == stops.size - 1 or is_between_loops(stops, last))
+    and every position in first + 1..last { not is_between_loops(stops, position) }
+}
+
 // Returns the position at which the loop that opens at `start` closes.
 pub fn end_of_loop(stops: [Size], start: Size) -> Size {
   require start < stops.size - 1
+
+  claim start < result < stops.size
+  claim result == stops.size - 1 or is_between_loops(stops, result)
+  claim every position in start + 1..result { not is_between_loops(stops, position) }
 
   for position in start + 1..stops.size {
     if is_between_loops(stops, position) { return position }

@@ -1,9 +1,9 @@
 // Walks the meter through a plan's loops, and keeps all that's true of each reading.
 import random
-import ./days
+import ./days { Visit }
 import ./ground { Body, Ground, Station, whole_microgals }
 import ./meter { Drift }
-import ./plan { Count, Plan, Unworkable }
+import ./plan { Chance, Count, Plan, Unworkable }
 import ./route
 import ./tide
 import ./timetable
@@ -82,6 +82,24 @@ pub type Survey {
       from.station == route.base and to.station == route.base and @leg_tares[leg] == 0
     }
   }
+  // The days begin 24 hours apart, and the meter rests for just the time between them.
+  claim @occupations[0].day == 1 and @occupations[0].rested == 0s
+  claim every leg in 0..@leg_tares.size {
+    rests_only_at_night(@occupations[leg], @occupations[leg + 1], @occupations[0].readings[0].at)
+  }
+
+spec fn rests_only_at_night(from: Occupation, to: Occupation, start: Moment) -> Bool {
+  if to.day == from.day { return to.rested == from.rested }
+  to.day == from.day + 1
+    and from.readings.size > 0
+    and to.readings.size > 0
+    and to.readings[0].at == days.morning_of(to.day, start)
+    and to.rested == from.rested + (to.readings[0].at - from.end())
+}
+
+spec fn keep_loop_whole(plan: Plan, a: Occupation, b: Occupation) -> Bool {
+  if route.share_a_loop(a.station, b.station, plan.stations_per_loop) { a.day == b.day }
+}
 
 spec fn tide_at(station: Station, at: Moment) -> Int {
   opaque
@@ -93,7 +111,7 @@ spec fn tide_at(station: Station, at: Moment) -> Int {
 // A stream is numbered by its position here, so reordering these would change every survey.
 type Stream = ground | timetable | drift | tares
 
-fn Stream.open(self, plan: Plan) -> random.Rng { random.stream(plan.seed, Int(self)) }
+fn Stream.open(self, seed: u64) -> random.Rng { random.stream(seed, Int(self)) }
 
 pub fn Survey.new(plan: Plan) -> Survey {
   claim if succeeds { result.stations.size == plan.size.columns * plan.size.rows }
@@ -133,27 +151,54 @@ pub fn Survey.new(plan: Plan) -> Survey {
     every visit in result.occupations { visit.day == 1 }
   }
 
+  // All the visits to a loop's stations are on one day.
+  claim if succeeds {
+    every later in 0..result.occupations.size {
+      every earlier in 0..later {
+        keep_loop_whole(plan, result.occupations[earlier], result.occupations[later])
+      }
+    }
+  }
+
+  // Every occupation is over within the plan's hours of its day's morning.
+  claim if succeeds and plan.day_hours is some(hours) {
+    every visit in result.occupations {
+      days.fits_in(
+        visit.end() - days.morning_of(visit.day, result.occupations[0].readings[0].at),
+        hours,
+      )
+    }
+  }
+
+  claim if succeeds {
+    identical((result.bodies, result.stations), lay_out(plan.without_days()))
+  }
+
+  claim if succeeds {
+    drawn = carried_tares(
+      plan.seed,
+      plan.tare_chance,
+      route.stops(result.stations.size, plan.stations_per_loop, plan.pattern).size - 1,
+    )
+    every leg, tare in result.leg_tares {
+      day = result.occupations[leg].day
+      if result.occupations[leg + 1].day == day { drawn.get(leg - (day - 1)) == tare }
+    }
+  }
+
   longest_side = F64(max(plan.size.columns, plan.size.rows) - 1) * F64(plan.spacing)
   if longest_side > max_side_metres { fail Unworkable.too_wide }
   if timetable.is_hopeless(plan) { fail Unworkable.too_long }
 
-  var ground_rng = Stream.ground.open(plan), timetable_rng = Stream.timetable.open(plan)
-  var drift_rng = Stream.drift.open(plan), tare_rng = Stream.tares.open(plan)
+  var timetable_rng = Stream.timetable.open(plan.seed), drift_rng = Stream.drift.open(plan.seed)
   station_count = plan.size.columns * plan.size.rows
   stops = route.stops(station_count, plan.stations_per_loop, plan.pattern)
   visits = days.schedule(plan, stops, timetable.arrivals(plan, stops, edit timetable_rng))
   start = visits[0].arrival
 
-  ground = Ground.new(plan, edit ground_rng)
-  stations = List.filled_by(station_count, index => ground.station(plan, index))
+  (bodies, stations) = lay_out(plan.without_days())
   drift = Drift.new(edit drift_rng)
-
-  // A night draws no tare, so each carried leg has the same one with or without days.
-  carried_tares =
-    List.filled_by(stops.size - 1, _ => meter.tare_on_leg(plan.tare_chance, edit tare_rng))
-  leg_tares = List.filled_by(visits.size - 1, leg => {
-    if visits[leg].day == visits[leg + 1].day { carried_tares[visits[leg].position] } else { 0 }
-  })
+  leg_tares = tares_by_leg(visits, carried_tares(plan.seed, plan.tare_chance, stops.size - 1))
 
   var occupations = List<Occupation>(), tares = 0, rested = 0s
   for index, next in visits {
@@ -176,6 +221,20 @@ pub fn Survey.new(plan: Plan) -> Survey {
       }
     }
 
+    invariant every earlier, visit in occupations {
+      visit.station == stops[visits[earlier].position]
+        and visit.day == visits[earlier].day
+        and visit.readings.size == plan.readings_per_occupation
+        and visit.readings[0].at == visits[earlier].arrival
+        and visit.end() == visits[earlier].arrival + timetable.occupation_length(plan)
+    }
+
+    invariant rested == if index == 0 { 0s } else { occupations[index - 1].rested }
+    invariant if index > 0 { occupations[0].rested == 0s }
+    invariant every leg in 1..index {
+      rests_only_at_night(occupations[leg - 1], occupations[leg], start)
+    }
+
     if occupations.last() is some(evening) and evening.day != next.day {
       rested += next.arrival - evening.end()
     }
@@ -195,11 +254,63 @@ pub fn Survey.new(plan: Plan) -> Survey {
     occupations[index].station == stops[visits[index].position]
   }
 
-  prove every station in 0..station_count {
-    any visit in occupations { visit.station == station }
+  prove every later in 0..visits.size {
+    every earlier in 0..later {
+      keep_loop_whole(plan, occupations[earlier], occupations[later])
+    }
+  } by {
+    days.loops_are_whole(stops, plan.stations_per_loop, start, visits, earlier, later)
   }
 
-  Survey { bodies: ground.bodies, stations, occupations, leg_tares, drift }
+  prove every station in 0..station_count {
+    any visit in occupations { visit.station == station }
+  } by {
+    misses_no_station(stops, visits, occupations, station)
+  }
+
+  Survey { bodies, stations, occupations, leg_tares, drift }
+}
+
+proof fn misses_no_station(
+  stops: [Size],
+  visits: [Visit],
+  occupations: [Occupation],
+  station: Size,
+) {
+  require stops.has(station) and occupations.size == visits.size
+  require every visit in visits { visit.position < stops.size }
+  require every stop in stops {
+    any visit in visits { stops[visit.position] == stop }
+  }
+
+  require every index in 0..visits.size {
+    occupations[index].station == stops[visits[index].position]
+  }
+
+  claim any visit in occupations { visit.station == station }
+
+  prove any index in 0..visits.size { stops[visits[index].position] == station }
+  prove any index in 0..visits.size { occupations[index].station == station }
+}
+
+fn lay_out(plan: Plan) -> (List<Body>, List<Station>) {
+  var rng = Stream.ground.open(plan.seed)
+  ground = Ground.new(plan, edit rng)
+  stations =
+    List.filled_by(plan.size.columns * plan.size.rows, index => ground.station(plan, index))
+  (ground.bodies, stations)
+}
+
+fn carried_tares(seed: u64, chance: Chance, legs: Int) -> List<Int> {
+  var rng = Stream.tares.open(seed)
+  List.filled_by(legs, _ => meter.tare_on_leg(chance, edit rng))
+}
+
+// A night draws no tare, so each carried leg has the same one with or without days.
+fn tares_by_leg(visits: [Visit], carried: [Int]) -> List<Int> {
+  List.filled_by(visits.size - 1, leg => {
+    if visits[leg].day == visits[leg + 1].day { carried[visits[leg].position] } else { 0 }
+  })
 }
 
 // A resting meter drifts more slowly, so only a quarter of its rest counts as time on its curve.
@@ -231,4 +342,20 @@ pub proof fn no_tare_during_an_occupation(survey: Survey, visit: Size, first: Si
   claim a.value - a.tide - a.drift == b.value - b.tide - b.drift
   claim a.value - tide_at(station, a.at) - survey.drift.after(drift_time(a.at - start, rested))
     == b.value - tide_at(station, b.at) - survey.drift.after(drift_time(b.at - start, rested))
+}
+
+// Working in days changes neither the ground nor the tare of any carried leg. Taking the nights
+// before it off a leg's number gives its number in the survey without days.
+pub proof fn days_change_no_truth(plan: Plan, leg: Size) {
+  spec unbroken_plan = plan.without_days()
+
+  require Survey.new(plan) succeeds and Survey.new(unbroken_plan) succeeds
+
+  spec survey = Survey.new(plan)
+  spec unbroken = Survey.new(unbroken_plan)
+  claim identical(survey.stations, unbroken.stations) and identical(survey.bodies, unbroken.bodies)
+  claim if leg < survey.leg_tares.size
+      and survey.occupations[leg].day == survey.occupations[leg + 1].day {
+    unbroken.leg_tares.get(leg - (survey.occupations[leg].day - 1)) == survey.leg_tares[leg]
+  }
 }

@@ -21,12 +21,20 @@ pub fn is_hopeless(plan: Plan) -> Bool {
   seconds > (tide_model_end - earliest_start).float_seconds()
 }
 
+pub spec fn is_in_order(times: [Moment]) -> Bool {
+  every later in 0..times.size {
+    every earlier in 0..later { times[earlier] <= times[later] }
+  }
+}
+
 // Returns the time of the first reading at each stop.
 pub fn arrivals(plan: Plan, stops: [Size], edit rng: random.Rng) -> List<Moment> {
-  claim if succeeds { result.size == stops.size }
+  claim if succeeds { result.size == stops.size and is_in_order(result) }
 
   var arrivals = List<Moment>(), now = earliest_start + 24h * rng.below(365)
   for index, stop in stops {
+    invariant is_in_order(arrivals) and every earlier in arrivals { earlier <= now }
+
     if index > 0 {
       now += travel_time(distance(plan, stops[index - 1], stop))
       now += 1s * rng.between(setup_seconds, 2 * setup_seconds)
@@ -52,7 +60,7 @@ fn distance(plan: Plan, from: Size, to: Size) -> F64 {
 // The crew walks or drives, whichever is quicker.
 fn travel_time(metres: F64) -> Duration {
   seconds = min(metres / walking_speed, loading_seconds + metres / driving_speed)
-  1s * (seconds.ceil().to_int() else panic("a survey is at most 1000 km across"))
+  1s * (seconds.ceil().to_int(low: 0) else panic("a survey is at most 1000 km across"))
 }
 
 expect travel_time(100.0) == 80s
