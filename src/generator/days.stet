@@ -27,6 +27,7 @@ pub spec fn fits_in(length: Duration, hours: Hours) -> Bool {
   length.micros() * 100 <= 1h.micros() * hours.units
 }
 
+// The occupation is over within the plan's hours of its day's morning.
 spec fn is_in_hours(plan: Plan, start: Moment, visit: Visit) -> Bool {
   if plan.day_hours is some(hours) {
     morning_of(visit.day, start) <= visit.arrival
@@ -42,6 +43,7 @@ pub fn schedule(plan: Plan, stops: [Size], arrivals: [Moment]) -> List<Visit> {
   require stops.size >= 2 and arrivals.size == stops.size
   proved require timetable.is_in_order(arrivals)
 
+  // The visits follow the route from end to end, and only repeat a position after a night.
   claim if succeeds {
     result.size >= 2 and result[0] == Visit { position: 0, day: 1, arrival: arrivals[0] }
   }
@@ -73,6 +75,8 @@ pub fn schedule(plan: Plan, stops: [Size], arrivals: [Moment]) -> List<Visit> {
   }
 
   var visits = List<Visit>(), day = 1, morning = arrivals[0], day_opened = 0
+
+  // The crew has decided to go at least this far today.
   spec var loop_end = route.end_of_loop(stops, 0)
   for position in 0..stops.size {
     invariant day >= 1
@@ -155,6 +159,7 @@ proof fn nights_come_between_loops(
   }
 }
 
+// The stations of one loop are all visited on the same day.
 pub proof fn loops_are_whole(
   stops: [Size],
   per_loop: Count,

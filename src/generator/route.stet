@@ -73,7 +73,6 @@ pub fn stops(station_count: Size, per_loop: Count, pattern: Pattern) -> List<Siz
   claim every leg in 1..result.size { result[leg - 1] != result[leg] }
 
   claim returns_after_each_loop(result, per_loop)
-
   claim takes_loops_in_turn(result, per_loop)
 
   // It doesn't go back in the middle of a loop, unless the pattern says to.
@@ -109,9 +108,14 @@ pub fn stops(station_count: Size, per_loop: Count, pattern: Pattern) -> List<Siz
       stops.push(station)
     }
 
+    prove takes_loops_in_turn(stops, per_loop)
     if station - first_in_loop + 1 == per_loop or station == station_count - 1 {
       if pattern is :ladder {
-        for earlier in reverse first_in_loop..station { stops.push(earlier) }
+        for earlier in reverse first_in_loop..station {
+          invariant takes_loops_in_turn(stops, per_loop) and stops[stops.size - 1] != base
+
+          stops.push(earlier)
+        }
       }
 
       stops.push(base)

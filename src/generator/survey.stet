@@ -170,6 +170,7 @@ pub fn Survey.new(plan: Plan) -> Survey {
     }
   }
 
+  // Neither the ground nor the tares that are drawn for the carried legs depend on the days.
   claim if succeeds {
     identical((result.bodies, result.stations), lay_out(plan.without_days()))
   }
