@@ -6,9 +6,9 @@ set -eu
 check_survey() {
   "$PROGRAM" generate big --seed 1 --size 1000x1000 --spacing 10 --loop 50 --readings 1 $2
 
-  # Column 10 is the reading, and columns 12 to 15 are its parts.
+  # Column 10 is the reading, and the last four are its parts.
   paste -d, big/readings.csv big/truth/parts.csv | awk -F, -v readings="$1" '
-    NR > 1 && $10 != $12 + $13 + $14 + $15 { bad = 1 }
+    NR > 1 && $10 != $(NF - 3) + $(NF - 2) + $(NF - 1) + $NF { bad = 1 }
     END { exit bad || NR != readings + 1 }'
 
   "$PROGRAM" score big/truth big/truth > report
@@ -19,3 +19,6 @@ check_survey() {
 
 check_survey 3019998 ""
 check_survey 1020000 "--pattern circuit"
+
+# 8,900 field days, which have a reading more for each morning but the first.
+check_survey 1028899 "--pattern circuit --day-hours 8"

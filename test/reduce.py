@@ -54,10 +54,11 @@ def tide(row):
 
 def reduce_steps(readings):
     """In the step pattern a tie is measured out, back and out again, so a tare is outvoted."""
-    names, times, values = [], [], []
+    names, days, times, values = [], [], [], []
     for _, group in groupby(readings, key=lambda row: row["occupation"]):
         rows = list(group)
         names.append(rows[0]["station"])
+        days.append(rows[0].get("day"))
         times.append(days_since_2000(rows[0]))
         values.append(mean(int(row["gravity_ugal"]) - tide(row) for row in rows))
 
@@ -67,10 +68,17 @@ def reduce_steps(readings):
         for leg in legs[:-1]
         if names[leg] == names[leg + 2]
     }
-    drifts = [
-        median(rate for other, rate in rates.items() if abs(other - leg) <= 12) * (times[leg + 1] - times[leg])
-        for leg in legs
-    ]
+
+    def drift(leg):
+        # A night has no tare and doesn't move the meter, so all of its change is drift.
+        if days[leg] != days[leg + 1]:
+            return values[leg + 1] - values[leg]
+
+        # The rate wanders, so it's taken from close by, and from the same day.
+        nearby = (rate for other, rate in rates.items() if abs(other - leg) <= 6 and days[other] == days[leg])
+        return median(nearby) * (times[leg + 1] - times[leg])
+
+    drifts = [drift(leg) for leg in legs]
     changes = [values[leg + 1] - values[leg] - drifts[leg] for leg in legs]
 
     gravity, leg_rows = {"BASE": 0.0}, []
@@ -84,15 +92,15 @@ def reduce_steps(readings):
     return gravity.items(), leg_rows
 
 
-def check_recovery(readings):
-    stations, legs = reduce_steps(readings)
-    os.mkdir("answer")
+def check_recovery(folder):
+    stations, legs = reduce_steps(read(f"{folder}/readings.csv"))
+    os.makedirs("answer", exist_ok=True)
     write("answer/stations.csv", [("station", "gravity_ugal"), *stations])
     write("answer/legs.csv", [("leg", "from", "to", "drift_ugal", "tare_ugal"), *legs])
 
-    summary = gravsim("score survey/truth answer").splitlines()[-4:]
+    summary = gravsim(f"score {folder}/truth answer").splitlines()[-4:]
     print("\n".join(summary))
-    tares = sum(leg["tare_ugal"] != "0" for leg in read("survey/truth/legs.csv"))
+    tares = sum(leg["tare_ugal"] != "0" for leg in read(f"{folder}/truth/legs.csv"))
     assert tares > 0 and summary[3] == f"tares: {tares} found, 0 missed, 0 spurious"
     assert all(float(line.split()[2]) < 4 for line in summary[:3])
 
@@ -116,8 +124,12 @@ def check_parts(folder):
 
 
 gravsim("generate survey --seed 7")
-check_recovery(read("survey/readings.csv"))
+check_recovery("survey")
 check_parts("survey")
+
+gravsim("generate days --seed 7 --day-hours 8")
+check_recovery("days")
+check_parts("days")
 
 # On a wide grid, the tide and normal gravity differ from one station to the next.
 for name, options in [

@@ -38,3 +38,8 @@ expect_files "3282137141 192755" \
   "--seed 16 --size 25x25 --spacing 40000 --loop 1 --pattern circuit --readings 1"
 expect_files "4242460256 678244" \
   "--seed 18446744073709551615 --size 2x1 --pattern circuit --readings 2000"
+
+# Field days.
+expect_files "2003470078 57473" "--seed 7 --day-hours 8"
+expect_files "3874416695 50442" \
+  "--seed 17 --size 9x7 --spacing 3000 --loop 4 --pattern ladder --tare-chance 1 --day-hours 10.25"
