@@ -44,18 +44,11 @@ None.
   goes on with no breaks for the night. The crew walks or drives, and takes one to two minutes to
   level the meter.
 - The occupation of the base that closes one loop also opens the next, unless a night comes between.
-- `--day-hours` is above 0 and below 24, in whole hundredths of an hour. As with `--spacing`, it's the
-  value that counts and not its spelling, so 8.000 is 8, and 8.001 is refused.
-- Field days begin at 07:00 UTC on consecutive dates, and end a minute after their last reading. A
-  loop waits for tomorrow only if today would otherwise last over `--day-hours`. The visit to the
-  base inside a step loop never ends a day.
-- A night runs from a day's end to the next 07:00, and is a leg from BASE to BASE. A quarter of it
-  counts as time on the drift curve, and all of it for the tide.
-- A survey in days has the bodies, the carried legs' durations and the first day's readings of the
-  same survey without them.
-- A plan is refused if a loop wouldn't fit in a day of its own. The message gives the hours that the
-  longest loop needs, rounded up, and says that no day is long enough if that's 24.00 or more. It
-  always suggests a smaller `--loop`, even at `--loop 1`.
+- As with `--spacing`, it's the value of `--day-hours` that counts and not its spelling, so 8.000 is
+  8, and 8.001 is refused.
+- A refusal for too short a day rounds the longest loop's hours up, so a loop of 23.995 hours is one
+  for which no day is long enough. It always gives those hours and suggests a smaller `--loop`, even
+  at `--loop 1`.
 - The hills and the buried bodies are in proportion to the grid, and every body is below the ground.
 - With the same seed, size and spacing, another loop plan surveys the same ground. A higher
   `--tare-chance` keeps the tares of a lower one, and changes nothing else.

@@ -40,7 +40,8 @@ seed too large to guess. Here's the score of an answer that's right but for one 
 | `--loop` | 6 | New stations in each loop from the base |
 | `--pattern` | step | The order of the visits in a loop (below) |
 | `--readings` | 3 | Readings at each occupation, a minute apart |
-| `--tare-chance` | 0.05 | Chance of a tare on each leg |
+| `--tare-chance` | 0.05 | Chance of a tare on each leg, other than a night |
+| `--day-hours` | none | The longest working day (below). Without it, the crew never stops |
 
 | Pattern | Visits, from base A | What the readings can tell of a lone tare |
 |-|-|-|
@@ -56,14 +57,57 @@ error is 2%: neighbours in a column that are 100 km apart by their metres are 10
 degrees. The grid is also skewed there, so a diagonal is out by about 10%. The buried bodies go by
 the metres.
 
+## Field days and nights
+
+`--day-hours H` has the crew work in days of at most H hours. H is above 0 and below 24, with at
+most two decimals.
+
+    $ out/gravsim generate days --seed 7 --day-hours 8
+    456 readings at 48 stations, over 51.9 hours from 2025-09-22
+    3 field days, the longest 6.21 hours
+    8 tares on 151 legs
+    standard deviation in uGal: signal 2483, tide 34, drift 246, tares 136
+
+**For a teacher.** Each day opens at 07:00 UTC with its own occupation of the base, and lasts to the
+end of its last reading, which takes a minute. The crew does the usual loops, whole and in order,
+and leaves the next one for tomorrow if it would take the day over H hours. So every day closes at
+the base, though never at the visit inside a step loop. The summary rounds the longest day up, and
+its hours and legs include the nights.
+
+It's the same survey as the one at the top of this page, so the two can be compared. They have the
+same stations and bodies, the same first day, and the same carried legs, each with the same duration
+and tare. Each night takes a leg's number, so the legs after it are numbered one higher.
+
+A plan is refused if one of its loops wouldn't fit in a day of its own. If it needs 24 hours or
+more, the message says that no day is long enough.
+
+    $ out/gravsim generate short --seed 7 --day-hours 2
+    gravsim: the longest loop needs --day-hours 2.13 or more; allow that, or try a smaller --loop
+
+**For a student.** The last column of readings.csv is the `day`, counted from 1. The meter rests at
+the base from one day's end to the next 07:00. The evening's occupation and the morning's are
+separate, so a night is a leg from BASE to BASE, and your legs.csv has to list it like any other.
+Here day 1 closes with occupation 58, and day 2 opens with 59:
+
+    leg,from,to,drift_ugal,tare_ugal
+    57,R3C3,BASE,3,0
+    58,BASE,BASE,115,0
+    59,BASE,R3C4,5,0
+
+- A night never has a tare, since nothing is carried. One in your answer is spurious.
+- A resting meter drifts more slowly. Only a quarter of a night counts as time on the drift curve,
+  so a night of 16 hours drifts as 4 working hours would. Don't carry a day's rate through it.
+- The tide follows the real clock. Take it off the evening's first reading and the morning's first,
+  and the change that's left is the night's drift.
+
 ## The files
 
-An occupation is one visit to a station, and leg n carries the meter from occupation n to
-occupation n + 1. Gravity is in microgals, and times are in UTC.
+An occupation is one visit to a station, and leg n goes from occupation n to occupation n + 1. On
+every leg but a night, the meter is carried. Gravity is in microgals, and times are in UTC.
 
 | File | Holds |
 |-|-|
-| readings.csv | Each reading, with its occupation, time, station and position |
+| readings.csv | Each reading, with its occupation, time, station and position, and any field day |
 | truth/stations.csv | `station,gravity_ugal` |
 | truth/legs.csv | `leg,from,to,drift_ugal,tare_ugal` |
 | truth/parts.csv | Each reading's signal, tide, drift and tares so far, which add up to it |
@@ -73,7 +117,7 @@ occupation n + 1. Gravity is in microgals, and times are in UTC.
 - The **signal** is GRS 80 normal gravity, a free-air gradient of 308.6 µGal/m, a Bouguer slab of
   2670 kg/m³ and five buried spheres. It needs no terrain correction.
 - The **tide** is Longman's (1959), with a gravimetric factor of 1.16. Subtract it from a reading.
-- The **drift** is a steady 10 to 40 µGal an hour, up or down, plus a slow wander.
+- The **drift** is a steady 10 to 40 µGal a working hour, up or down, plus a slow wander.
 - A **tare** is a lasting jump of 20 to 200 µGal, up or down. There's no other noise.
 
 ## Scoring an answer
@@ -97,10 +141,10 @@ The exit code is 0 whatever the score, 1 if a file can't be read, written or sco
 options.
 
 A default survey of a million stations (`--size 1000x1000 --spacing 10`) takes about 10 seconds and
-0.8 GB of memory to generate, and fills 1.4 GB of disk. Scoring it takes about 10 seconds and 2 GB.
+0.9 GB of memory to generate, and fills 1.4 GB of disk. Scoring it takes about 10 seconds and 2 GB.
 Circuits have about a third of the legs, and take about 4 seconds and under 1 GB for either. A survey
 has to end before 2100, so a million stations at the default spacing need a larger `--loop`, such as
-50.
+50. The nights count too, so there's room for about 27,000 field days.
 
 ## What's proved, and what's tested
 
@@ -108,13 +152,18 @@ Proved of every survey that's made, as it stands in memory:
 - Every reading is exactly its station's signal plus its tide, its drift and the tares of the legs
   before it.
 - Its tide is the tide model's, rounded, for its own station and time. Its drift is read off the
-  survey's one drift curve at that time. So with those two taken off, all the readings of an
-  occupation are equal, and no tare falls within one.
-- Every leg joins two different stations. Every place on the grid has a station, and the meter
-  visits them all.
+  survey's one drift curve, at a place that's fixed by that time and the nights so far. So with
+  those two taken off, all the readings of an occupation are equal, and no tare falls within one.
+- Every carried leg joins two different stations. A night joins the base to itself, and has no tare.
+  Every place on the grid has a station, and the meter visits them all.
 - The meter starts and ends at the base, and goes from one loop to another only through it. No trip
   from the base covers more than `--loop` stations. The base is occupied once at the start and then
-  once for each loop, or twice in the step pattern.
+  once for each loop, or twice in the step pattern, and once more after each night.
+- Field days begin 24 hours apart. Each opens and closes at the base, and its readings are over
+  within `--day-hours` of its first. All the visits to a loop's stations are on one day. Without
+  `--day-hours` there's no night.
+- With and without `--day-hours`, a survey has the same stations, true values and bodies, and the
+  same carried legs in the same order, each with the same tare.
 
 These proofs take the tide model, the drift curve and each station's name, signal and degrees as
 they're computed, and don't say that those are right. Nor do they say which plans are accepted, or
@@ -149,10 +198,13 @@ Only tested:
   signal are checked against its printed place and time, on grids of up to 1000 km.
 - That `score` takes its first folder as the truth, that other columns and empty rows never change a
   score, and that an empty row is never read as a station or a leg.
-- That a seed gives byte-identical files. test/run.sh pins those of nine plans, which cover the
-  default, every pattern, the widest grid and the finest spacing.
+- That a seed gives byte-identical files. test/run.sh pins those of eleven plans, which cover the
+  default, every pattern, the widest grid, the finest spacing and field days.
 - That each option reaches the survey, which plans are refused, the timetable, and the order of the
   visits within a loop.
+- Against a plain model of the crew: that a loop only waits for tomorrow if it has to, that a carried
+  leg keeps its duration and the first day its readings, that a quarter of a night counts for the
+  drift, and the least `--day-hours` that a refusal gives.
 - The physics, against published values and a second tide model, that the terrain has no cliffs, that
   the drift is slow, and the tares' sizes and frequency.
 - The RMS errors, the threshold for spurious tares, their count and the report's text,
