@@ -92,6 +92,7 @@ pub fn stops(station_count: Size, per_loop: Count, pattern: Pattern) -> List<Siz
       == 1
         + loops_done * base_visits_per_loop(pattern)
         + if pattern is :step and station > first_in_loop { 1 } else { 0 }
+    invariant every leg in 1..stops.size { stops[leg - 1] != stops[leg] }
     invariant every stop in stops { stop < station }
     invariant every stop in stops { stop == base or loop_of(stop, per_loop) <= loops_done }
     invariant if station == first_in_loop {
@@ -112,7 +113,8 @@ pub fn stops(station_count: Size, per_loop: Count, pattern: Pattern) -> List<Siz
     if station - first_in_loop + 1 == per_loop or station == station_count - 1 {
       if pattern is :ladder {
         for earlier in reverse first_in_loop..station {
-          invariant takes_loops_in_turn(stops, per_loop) and stops[stops.size - 1] != base
+          invariant takes_loops_in_turn(stops, per_loop) and stops[stops.size - 1] == earlier
+          invariant every leg in 1..stops.size { stops[leg - 1] != stops[leg] }
 
           stops.push(earlier)
         }
