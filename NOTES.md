@@ -21,8 +21,13 @@ None.
    truth/options.txt still makes its survey again.
 10. Every field day opens and closes at the base, holds only whole loops, and lasts at most
     `--day-hours`.
-11. Working in days never changes a station's true value, or the tare of any carried leg.
+11. Working in days never changes a station's true value, or the tare that chance gives any carried
+    leg. A placed tare goes by its reading's number, which may be on another leg in days.
 12. Only a night joins a station to itself.
+13. In a survey that's made, every tare that I placed is there, just before its reading and at
+    exactly its size.
+14. Placing a tare changes no earlier reading, no station, time, tide or drift, and no tare
+    elsewhere.
 
 ## Other rules
 - A loop plan is how many stations a loop covers, the pattern in which they're visited, and how many
@@ -52,6 +57,15 @@ None.
 - The hills and the buried bodies are in proportion to the grid, and every body is below the ground.
 - With the same seed, size and spacing, another loop plan surveys the same ground. A higher
   `--tare-chance` keeps the tares of a lower one, and changes nothing else.
+- Rule 2 holds for placed tares too. So `--tare` is refused for reading 1, for a reading that isn't
+  the first of its occupation, and for the first reading after a night. A tare is never moved to a
+  spot nearby.
+- A reading that's named twice is refused even if the sizes agree. If several tares can't be placed,
+  the message is about the first of them on the command line.
+- In `--tare`, SIZE may have a plus sign, and either number may have leading zeros. A decimal point
+  makes it a bad option, as does a READING of 0 or one too large for a signed 64-bit number.
+- truth/options.txt lists the placed tares last, by reading, so the order in which they're given
+  changes no file.
 - An answer's values are rounded to 0.001 µGal, and have to be within ±10¹² µGal.
 - An answer is refused if it repeats, leaves out or adds a station or a leg, or gives a leg other
   ends than the survey's.
