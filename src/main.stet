@@ -80,6 +80,7 @@ fn GenerateOptions.plan(self) -> Plan {
     readings_per_occupation: @readings,
     tare_chance: @tare_chance,
     day_hours: @day_hours,
+    placed_tares: [],
   }
 }
 

@@ -7,6 +7,7 @@ pub type Spacing = Metres where it > 0, "must be above 0"
 pub type Chance = F64 where 0.0 <= it <= 1.0, "must be from 0 to 1"
 pub type Hours = Decimal(2)
 pub type DayHours = Hours where 0 < it < 24, "must be above 0 and below 24"
+pub type TareSize = Int where 20 <= it <= 2000 or -2000 <= it <= -20
 
 // The stations form a grid, with columns from west to east and rows from south to north.
 pub data GridSize { columns: Count, rows: Count } where columns > 1 or rows > 1
@@ -33,6 +34,9 @@ pub type Pattern =
   | ladder   // A B C D C B A
   | step     // A B A B C B C D C D A
 
+// A jump of `size` µGal just before a reading, which is given by its number in readings.csv.
+pub data PlacedTare { reading: Count, size: TareSize }
+
 pub data Plan {
   seed: u64,
   size: GridSize,
@@ -42,12 +46,25 @@ pub data Plan {
   readings_per_occupation: Count,
   tare_chance: Chance,
   day_hours: DayHours?,  // Without this, the crew works around the clock.
+  placed_tares: List<PlacedTare>,
 }
 
 pub fn Plan.without_days(self) -> Plan { Plan { ..self, day_hours: none } }
 
 // Why a plan is beyond what the physical model can describe, or the crew can do.
-pub type Unworkable = too_wide | too_long | day_too_short(least: Hours)
+pub type Unworkable =
+  | too_wide
+  | too_long
+  | day_too_short(least: Hours)
+  | misplaced_tare(reading: Count, Obstacle)
+
+// Why a tare can't come just before a reading.
+pub type Obstacle =
+  | named_twice
+  | past_the_end(last: Int)
+  | at_the_start
+  | within_occupation
+  | after_night
 
 pub fn Unworkable.message(self) -> LogLine {
   match self {
@@ -57,6 +74,18 @@ pub fn Unworkable.message(self) -> LogLine {
       "the longest loop needs --day-hours {least} or more; allow that, or try a smaller --loop"
     :day_too_short(least) =>
       "no day is long enough for the longest loop, which needs {least} hours; try a smaller --loop"
+    :misplaced_tare(reading, obstacle) =>
+      "can't place a tare before reading {reading}: {obstacle.message()}"
+  }
+}
+
+fn Obstacle.message(self) -> LogLine {
+  match self {
+    :named_twice => "that reading is named twice"
+    :past_the_end(last) => "the survey ends at reading {last}"
+    :at_the_start => "it opens the survey, so the meter hasn't been carried yet"
+    :within_occupation => "it isn't the first of its occupation, so the meter isn't being carried"
+    :after_night => "it follows a night, when the meter isn't carried"
   }
 }
 

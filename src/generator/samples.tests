@@ -10,6 +10,7 @@ pub const sample_plan = Plan {
   readings_per_occupation: 3,
   tare_chance: 0.1,
   day_hours: none,
+  placed_tares: [],
 }
 
 pub type Few = Int where 1 <= it <= 5
@@ -50,5 +51,6 @@ pub fn SmallPlan.plan(self) -> Plan {
     readings_per_occupation: @readings,
     tare_chance: @roughness.tare_chance,
     day_hours: none,
+    placed_tares: [],
   }
 }

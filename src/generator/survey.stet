@@ -3,6 +3,7 @@ import random
 import ./days { Visit }
 import ./ground { Body, Ground, Station, whole_microgals }
 import ./meter { Drift }
+import ./placing
 import ./plan { Chance, Count, Plan, Unworkable }
 import ./route
 import ./tide
@@ -199,7 +200,8 @@ pub fn Survey.new(plan: Plan) -> Survey {
 
   (bodies, stations) = lay_out(plan.without_days())
   drift = Drift.new(edit drift_rng)
-  leg_tares = tares_by_leg(visits, carried_tares(plan.seed, plan.tare_chance, stops.size - 1))
+  by_chance = tares_by_leg(visits, carried_tares(plan.seed, plan.tare_chance, stops.size - 1))
+  leg_tares = placing.with_placed_tares(plan, visits, by_chance)
 
   var occupations = List<Occupation>(), tares = 0, rested = 0s
   for index, next in visits {
