@@ -4,7 +4,9 @@ import file_trees
 import io
 import system
 import generator/dataset { Dataset }
-import generator/plan { Chance, Count, DayHours, GridSize, Pattern, Plan, Spacing, Unworkable }
+import generator/plan {
+  Chance, Count, DayHours, GridSize, Pattern, PlacedTare, Plan, Spacing, Unworkable,
+}
 import scoring/report
 import scoring/score
 import scoring/solution { Solution }
@@ -23,6 +25,7 @@ data GenerateOptions {
   readings: Count = 3,                                // readings at each occupation
   tare_chance: Chance = 0.05,                         // chance of a tare on each leg, from 0 to 1
   day_hours: DayHours?,                               // work in field days of at most H hours
+  placed_tares: List<PlacedTare>,                     // jump by SIZE uGal just before READING
 }
 
 Command is cli.Cli
@@ -33,6 +36,7 @@ GenerateOptions is cli.Cli {
   stations_per_loop as "--loop N"
   pattern as "--pattern"
   day_hours as "--day-hours H"
+  placed_tares as "--tare READING:SIZE"
 }
 
 const file_error: u8 = 1
@@ -80,7 +84,7 @@ fn GenerateOptions.plan(self) -> Plan {
     readings_per_occupation: @readings,
     tare_chance: @tare_chance,
     day_hours: @day_hours,
-    placed_tares: [],
+    placed_tares: @placed_tares,
   }
 }
 

@@ -96,5 +96,6 @@ fn write_options<E>(plan: Plan, add: fn([u8]) fails E) {
   add(" --loop {plan.stations_per_loop} --pattern {plan.pattern.name}")
   add(" --readings {plan.readings_per_occupation} --tare-chance {plan.tare_chance}")
   if plan.day_hours is some(hours) { add(" --day-hours {hours}") }
+  for tare in plan.placed_tares.sorted_by(tare => tare.reading) { add(" --tare {tare}") }
   add("\n")
 }

@@ -37,6 +37,22 @@ pub type Pattern =
 // A jump of `size` µGal just before a reading, which is given by its number in readings.csv.
 pub data PlacedTare { reading: Count, size: TareSize }
 
+pub PlacedTare is Shown {
+  fn text(self) -> Text { "{@reading}:{@size}" }
+}
+
+pub PlacedTare is FromText {
+  misfit = "must be READING:SIZE, such as 10:80, with a reading from 1 and a whole size"
+    + " from 20 to 2000 or -20 to -2000"
+
+  fn read(text: Str) -> PlacedTare? {
+    (before, after) = text.cut(':')
+    reading = try Count.of(try before.parse_digits(10))
+    size = try TareSize.of(try (try after).to_int())
+    PlacedTare { reading, size }
+  }
+}
+
 pub data Plan {
   seed: u64,
   size: GridSize,
@@ -92,3 +108,10 @@ fn Obstacle.message(self) -> LogLine {
 expect GridSize.read("8x6") == GridSize { columns: 8, rows: 6 }
 expect GridSize.read(each("1x1", "0x5", "5x0", "8", "8x", "x6", "-2x3", "2x3x4", "")) is none
 test "a size reads back" (size: GridSize) { expect GridSize.read("{size}") == size }
+
+expect PlacedTare.read(each("10:80", "10:+80", "010:080")) == PlacedTare { reading: 10, size: 80 }
+expect PlacedTare.read("1:{each(20, 2000, -20, -2000)}") is not none
+expect PlacedTare.read("1:{each(0, 19, 2001, -19, -2001, Int.min_value())}") is none
+expect PlacedTare.read(each("", "10", "10:", ":80", "10:80:1", "10,80", "10: 80", "10:8e1")) is none
+expect PlacedTare.read(each("0:80", "-1:80", "1.0:80", "10:80.0", "9223372036854775808:80")) is none
+test "a tare reads back" (tare: PlacedTare) { expect PlacedTare.read("{tare}") == tare }
