@@ -22,3 +22,8 @@ check_survey 1020000 "--pattern circuit"
 
 # 8,900 field days, which have a reading more for each morning but the first.
 check_survey 1028899 "--pattern circuit --day-hours 8"
+
+# 20,000 placed tares, from the last reading back, and no others.
+placed=$(seq -f '--tare=%.0f:-2000' 1020000 -51 2)
+check_survey 1020000 "--pattern circuit --tare-chance 0 $placed"
+tail -1 report | grep -q '^tares: 20000 found'

@@ -131,6 +131,10 @@ gravsim("generate days --seed 7 --day-hours 8")
 check_recovery("days")
 check_parts("days")
 
+# The README's lesson with one tare.
+gravsim("generate lesson --seed 7 --size 3x1 --tare-chance 0 --tare 10:80")
+check_recovery("lesson")
+
 # On a wide grid, the tide and normal gravity differ from one station to the next.
 for name, options in [
     ("widest", "--seed 1 --size 6x6 --spacing 200000 --pattern circuit"),

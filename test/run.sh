@@ -43,3 +43,6 @@ expect_files "4242460256 678244" \
 expect_files "2003470078 57473" "--seed 7 --day-hours 8"
 expect_files "3874416695 50442" \
   "--seed 17 --size 9x7 --spacing 3000 --loop 4 --pattern ladder --tare-chance 1 --day-hours 10.25"
+
+# Placed tares.
+expect_files "1122554451 58097" "--seed 7 --day-hours 8 --tare 208:-500 --tare 4:2000"
