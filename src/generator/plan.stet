@@ -66,6 +66,7 @@ pub data Plan {
 }
 
 pub fn Plan.without_days(self) -> Plan { Plan { ..self, day_hours: none } }
+pub fn Plan.without_placed_tares(self) -> Plan { Plan { ..self, placed_tares: [] } }
 
 // Why a plan is beyond what the physical model can describe, or the crew can do.
 pub type Unworkable =

@@ -4,7 +4,7 @@ import ./days { Visit }
 import ./ground { Body, Ground, Station, whole_microgals }
 import ./meter { Drift }
 import ./placing
-import ./plan { Chance, Count, Plan, Unworkable }
+import ./plan { Chance, Count, PlacedTare, Plan, Unworkable }
 import ./route
 import ./tide
 import ./timetable
@@ -102,6 +102,16 @@ spec fn keep_loop_whole(plan: Plan, a: Occupation, b: Occupation) -> Bool {
   if route.share_a_loop(a.station, b.station, plan.stations_per_loop) { a.day == b.day }
 }
 
+spec fn follows(occupations: [Occupation], visits: [Visit], per_occupation: Count) -> Bool {
+  occupations.size == visits.size and every index, visit in occupations {
+    visit.day == visits[index].day
+      and visit.readings.size == per_occupation
+      and every number, reading in visit.readings {
+        reading.at == visits[index].arrival + timetable.reading_interval * number
+      }
+  }
+}
+
 spec fn tide_at(station: Station, at: Moment) -> Int {
   opaque
 
@@ -171,9 +181,10 @@ pub fn Survey.new(plan: Plan) -> Survey {
     }
   }
 
-  // Neither the ground nor the tares that are drawn for the carried legs depend on the days.
+  // Neither the ground nor the tares that are drawn for the carried legs depend on the days, or on
+  // the tares that are placed.
   claim if succeeds {
-    identical((result.bodies, result.stations), lay_out(plan.without_days()))
+    identical((result.bodies, result.stations), lay_out(plan.without_days().without_placed_tares()))
   }
 
   claim if succeeds {
@@ -184,22 +195,44 @@ pub fn Survey.new(plan: Plan) -> Survey {
     )
     every leg, tare in result.leg_tares {
       day = result.occupations[leg].day
-      if result.occupations[leg + 1].day == day { drawn.get(leg - (day - 1)) == tare }
+      if result.occupations[leg + 1].day == day and not placing.is_placed_on(leg, plan) {
+        drawn.get(leg - (day - 1)) == tare
+      }
     }
   }
+
+  // Every placed tare is on the leg that leads to its reading, at exactly its size.
+  claim if succeeds {
+    every tare in plan.placed_tares {
+      any leg in 0..result.leg_tares.size {
+        tare.reading == placing.reading_after(leg, plan) and result.leg_tares[leg] == tare.size
+      }
+    }
+  }
+
+  // Neither the times nor the drift curve depend on the tares that are placed.
+  claim if succeeds {
+    planned = route.stops(result.stations.size, plan.stations_per_loop, plan.pattern)
+    follows(
+      result.occupations,
+      schedule(plan.without_placed_tares(), planned),
+      plan.readings_per_occupation,
+    )
+  }
+
+  claim if succeeds { identical(result.drift, drift_curve(plan.seed)) }
 
   longest_side = F64(max(plan.size.columns, plan.size.rows) - 1) * F64(plan.spacing)
   if longest_side > max_side_metres { fail Unworkable.too_wide }
   if timetable.is_hopeless(plan) { fail Unworkable.too_long }
 
-  var timetable_rng = Stream.timetable.open(plan.seed), drift_rng = Stream.drift.open(plan.seed)
   station_count = plan.size.columns * plan.size.rows
   stops = route.stops(station_count, plan.stations_per_loop, plan.pattern)
-  visits = days.schedule(plan, stops, timetable.arrivals(plan, stops, edit timetable_rng))
+  visits = schedule(plan.without_placed_tares(), stops)
   start = visits[0].arrival
 
-  (bodies, stations) = lay_out(plan.without_days())
-  drift = Drift.new(edit drift_rng)
+  (bodies, stations) = lay_out(plan.without_days().without_placed_tares())
+  drift = drift_curve(plan.seed)
   by_chance = tares_by_leg(visits, carried_tares(plan.seed, plan.tare_chance, stops.size - 1))
   leg_tares = placing.with_placed_tares(plan, visits, by_chance)
 
@@ -230,6 +263,12 @@ pub fn Survey.new(plan: Plan) -> Survey {
         and visit.readings.size == plan.readings_per_occupation
         and visit.readings[0].at == visits[earlier].arrival
         and visit.end() == visits[earlier].arrival + timetable.occupation_length(plan)
+    }
+
+    invariant every earlier, visit in occupations {
+      every number, reading in visit.readings {
+        reading.at == visits[earlier].arrival + timetable.reading_interval * number
+      }
     }
 
     invariant rested == if index == 0 { 0s } else { occupations[index - 1].rested }
@@ -304,6 +343,16 @@ fn lay_out(plan: Plan) -> (List<Body>, List<Station>) {
   (ground.bodies, stations)
 }
 
+fn schedule(plan: Plan, stops: [Size]) -> List<Visit> {
+  var rng = Stream.timetable.open(plan.seed)
+  days.schedule(plan, stops, timetable.arrivals(plan, stops, edit rng))
+}
+
+fn drift_curve(seed: u64) -> Drift {
+  var rng = Stream.drift.open(seed)
+  Drift.new(edit rng)
+}
+
 fn carried_tares(seed: u64, chance: Chance, legs: Int) -> List<Int> {
   var rng = Stream.tares.open(seed)
   List.filled_by(legs, _ => meter.tare_on_leg(chance, edit rng))
@@ -347,10 +396,10 @@ pub proof fn no_tare_during_an_occupation(survey: Survey, visit: Size, first: Si
     == b.value - tide_at(station, b.at) - survey.drift.after(drift_time(b.at - start, rested))
 }
 
-// Working in days changes neither the ground nor the tare of any carried leg. Taking the nights
-// before it off a leg's number gives its number in the survey without days.
+// Working in days changes neither the ground nor the tare that chance gives any carried leg. Taking
+// the nights before it off a leg's number gives its number in the survey without days.
 pub proof fn days_change_no_truth(plan: Plan, leg: Size) {
-  spec unbroken_plan = plan.without_days()
+  spec unbroken_plan = plan.without_days().without_placed_tares()
 
   require Survey.new(plan) succeeds and Survey.new(unbroken_plan) succeeds
 
@@ -358,7 +407,105 @@ pub proof fn days_change_no_truth(plan: Plan, leg: Size) {
   spec unbroken = Survey.new(unbroken_plan)
   claim identical(survey.stations, unbroken.stations) and identical(survey.bodies, unbroken.bodies)
   claim if leg < survey.leg_tares.size
-      and survey.occupations[leg].day == survey.occupations[leg + 1].day {
+      and survey.occupations[leg].day == survey.occupations[leg + 1].day
+      and not placing.is_placed_on(leg, plan) {
     unbroken.leg_tares.get(leg - (survey.occupations[leg].day - 1)) == survey.leg_tares[leg]
+  }
+}
+
+// Going by the numbers in readings.csv, a placed tare's reading exists, and has exactly that much
+// more in tares than the reading before it.
+pub proof fn placed_tare_is_there(plan: Plan, tare: PlacedTare) {
+  require Survey.new(plan) succeeds and plan.placed_tares.has(tare)
+
+  spec occupations = Survey.new(plan).occupations
+  spec per_occupation = plan.readings_per_occupation
+  claim every visit in occupations { visit.readings.size == per_occupation }
+  claim any index in 1..occupations.size {
+    tare.reading == index * per_occupation + 1
+      and occupations[index].readings[0].tares
+        == occupations[index - 1].readings[per_occupation - 1].tares + tare.size
+  }
+
+  spec survey = Survey.new(plan)
+  spec leg = (tare.reading - 1) / per_occupation - 1
+  prove 0 <= leg < survey.leg_tares.size
+    and tare.reading == (leg + 1) * per_occupation + 1
+    and survey.leg_tares[leg] == tare.size
+  prove survey.leg_tares[..leg + 1].sum() == survey.leg_tares[..leg].sum() + tare.size
+  prove occupations[leg + 1].readings[0].tares
+    == occupations[leg].readings[per_occupation - 1].tares + tare.size
+}
+
+// Compares any one reading, and the leg after it, with those of the survey that has no placed
+// tares.
+pub proof fn placing_changes_nothing_else(plan: Plan, index: Size, number: Size) {
+  spec plain_plan = plan.without_placed_tares()
+
+  require Survey.new(plan) succeeds and Survey.new(plain_plan) succeeds
+
+  spec survey = Survey.new(plan)
+  spec plain = Survey.new(plain_plan)
+  claim identical(survey.stations, plain.stations) and identical(survey.bodies, plain.bodies)
+  claim survey.occupations.size == plain.occupations.size
+  claim if index < survey.leg_tares.size and not placing.is_placed_on(index, plan) {
+    survey.leg_tares[index] == plain.leg_tares[index]
+  }
+
+  claim if index < survey.occupations.size and number < plan.readings_per_occupation {
+    (visit, plain_visit) = (survey.occupations[index], plain.occupations[index])
+    (a, b) = (visit.readings[number], plain_visit.readings[number])
+    visit.station == plain_visit.station
+      and visit.day == plain_visit.day
+      and a.at == b.at
+      and a.signal == b.signal
+      and a.tide == b.tide
+      and a.drift == b.drift
+  }
+
+  claim if index < survey.occupations.size
+      and number < plan.readings_per_occupation
+      and plan.placed_tares.all(
+        tare => index * plan.readings_per_occupation + number + 1 < tare.reading
+      ) {
+    survey.occupations[index].readings[number] == plain.occupations[index].readings[number]
+  }
+
+  spec planned = route.stops(survey.stations.size, plan.stations_per_loop, plan.pattern)
+  spec visits = schedule(plain_plan, planned)
+  prove identical(plain_plan.without_placed_tares(), plain_plan)
+  prove follows(survey.occupations, visits, plan.readings_per_occupation)
+  prove follows(plain.occupations, visits, plan.readings_per_occupation)
+  if index < survey.occupations.size and number < plan.readings_per_occupation {
+    same_times_give_same_rest(survey, plain, visits, plan.readings_per_occupation, index)
+    if plan.placed_tares.all(
+      tare => index * plan.readings_per_occupation + number + 1 < tare.reading
+    ) {
+      prove every leg in 0..index {
+        placing.reading_after(leg, plan) <= index * plan.readings_per_occupation + 1
+      }
+
+      prove every leg in 0..index { not placing.is_placed_on(leg, plan) }
+      prove every leg in 0..index { survey.leg_tares[leg] == plain.leg_tares[leg] }
+      prove survey.leg_tares[..index] == plain.leg_tares[..index]
+    }
+  }
+}
+
+proof fn same_times_give_same_rest(
+  a: Survey,
+  b: Survey,
+  visits: [Visit],
+  per_occupation: Count,
+  index: Size,
+) {
+  require follows(a.occupations, visits, per_occupation)
+    and follows(b.occupations, visits, per_occupation)
+  require index < visits.size
+
+  claim a.occupations[index].rested == b.occupations[index].rested
+
+  if index > 0 {
+    same_times_give_same_rest(a, b, visits, per_occupation, index - 1)
   }
 }
