@@ -42,6 +42,7 @@ seed too large to guess. Here's the score of an answer that's right but for one 
 | `--readings` | 3 | Readings at each occupation, a minute apart |
 | `--tare-chance` | 0.05 | Chance of a tare on each leg, other than a night |
 | `--day-hours` | none | The longest working day (below). Without it, the crew never stops |
+| `--tare` | none | `READING:SIZE` places a tare just before a reading (below). It can be repeated |
 
 | Pattern | Visits, from base A | What the readings can tell of a lone tare |
 |-|-|-|
@@ -56,6 +57,47 @@ The map is flat, and a grid may be up to 1000 km along a side. At the far corner
 error is 2%: neighbours in a column that are 100 km apart by their metres are 102 km apart by their
 degrees. The grid is also skewed there, so a diagonal is out by about 10%. The buried bodies go by
 the metres.
+
+## A lesson with one tare
+
+`--tare READING:SIZE` makes the meter jump by SIZE µGal just before a reading, so that it and all
+the later ones carry the jump. READING is a number from the first column of readings.csv. SIZE is a
+whole number from 20 to 2000, or from -20 to -2000. With `--tare-chance 0` there are no other tares:
+
+    $ out/gravsim generate lesson --seed 7 --size 3x1 --tare-chance 0 --tare 10:80
+    24 readings at 3 stations, over 0.7 hours from 2025-09-22
+    1 tare on 7 legs
+    standard deviation in uGal: signal 1488, tide 5, drift 5, tares 39
+    $ cut -d, -f1,4,10 lesson/readings.csv
+    reading,station,gravity_ugal
+    1,BASE,980480135
+    ...
+    6,R1C2,980476981
+    7,BASE,980480136
+    8,BASE,980480136
+    9,BASE,980480136
+    10,R1C2,980477061
+    ...
+    24,BASE,980480215
+
+The class can see that the base reads the same on its second visit, but R1C2 reads 80 µGal more. So
+the meter jumped on leg 3, from BASE to R1C2, and the loop closes 80 µGal high. Nothing else in
+readings.csv gives the tare away. It's in the truth and the summary, and is scored, like any other.
+
+Give the option once for each tare, in any order. A placed tare replaces any that chance put on the
+same leg, and chance's other tares stay.
+
+A tare only happens while the meter is carried. So READING has to be the first of its occupation,
+which at three readings each means 4, 7, 10 and so on, and it can't open the survey or a field day.
+Any other reading is refused with exit code 2 and nothing is written, as is one that's past the last
+or named twice.
+
+    $ out/gravsim generate late --seed 7 --size 3x1 --tare 28:80
+    gravsim: can't place a tare before reading 28: the survey ends at reading 24
+
+READING counts in the survey that's being made, and each morning adds an occupation. So the same
+number may mean another spot with `--day-hours`. To choose one, first make the survey without
+`--tare` and look at its sheet, whose rows will stay where they are.
 
 ## Field days and nights
 
@@ -118,7 +160,8 @@ every leg but a night, the meter is carried. Gravity is in microgals, and times 
   2670 kg/m³ and five buried spheres. It needs no terrain correction.
 - The **tide** is Longman's (1959), with a gravimetric factor of 1.16. Subtract it from a reading.
 - The **drift** is a steady 10 to 40 µGal a working hour, up or down, plus a slow wander.
-- A **tare** is a lasting jump of 20 to 200 µGal, up or down. There's no other noise.
+- A **tare** is a lasting jump of 20 to 200 µGal, up or down, or of up to 2000 if it's placed.
+  There's no other noise.
 
 ## Scoring an answer
 
@@ -163,11 +206,15 @@ Proved of every survey that's made, as it stands in memory:
   within `--day-hours` of its first. All the visits to a loop's stations are on one day. Without
   `--day-hours` there's no night.
 - With and without `--day-hours`, a survey has the same stations, true values and bodies, and the
-  same carried legs in the same order, each with the same tare.
+  same carried legs in the same order, each with the same tare unless one is placed on it.
+- Every placed tare is there, on the carried leg just before its reading, and at exactly its size.
+- A survey with placed tares has the same stations, bodies, times, tides and drift as the one with
+  none, the same tare on every other leg, and the same readings before the first placed tare.
 
 These proofs take the tide model, the drift curve and each station's name, signal and degrees as
 they're computed, and don't say that those are right. Nor do they say which plans are accepted, or
-how large and how frequent the tares are.
+how large and how frequent chance's tares are. They count the readings in order from 1, and that
+readings.csv numbers them so is only tested.
 
 Proved of scoring, from the values that were read to the numbers that are to be printed:
 - An answer is scored exactly when it has the truth's stations and legs.
@@ -198,15 +245,17 @@ Only tested:
   signal are checked against its printed place and time, on grids of up to 1000 km.
 - That `score` takes its first folder as the truth, that other columns and empty rows never change a
   score, and that an empty row is never read as a station or a leg.
-- That a seed gives byte-identical files. test/run.sh pins those of eleven plans, which cover the
-  default, every pattern, the widest grid, the finest spacing and field days.
+- That a seed gives byte-identical files. test/run.sh pins those of twelve plans, which cover the
+  default, every pattern, the widest grid, the finest spacing, field days and placed tares.
 - That each option reaches the survey, which plans are refused, the timetable, and the order of the
   visits within a loop.
 - Against a plain model of the crew: that a loop only waits for tomorrow if it has to, that a carried
   leg keeps its duration and the first day its readings, that a quarter of a night counts for the
   drift, and the least `--day-hours` that a refusal gives.
+- Against a plain model of the sheet: which readings can take a placed tare, and the reason that's
+  given for one that can't.
 - The physics, against published values and a second tide model, that the terrain has no cliffs, that
-  the drift is slow, and the tares' sizes and frequency.
+  the drift is slow, and the sizes and frequency of chance's tares.
 - The RMS errors, the threshold for spurious tares, their count and the report's text,
   all against a plain model; and the summary that `generate` prints.
 - That a survey's folder appears whole or not at all, and replaces none of your files.
