@@ -194,40 +194,45 @@ has to end before 2100, so a million stations at the default spacing need a larg
 Proved of every survey that's made, as it stands in memory:
 - Every reading is exactly its station's signal plus its tide, its drift and the tares of the legs
   before it.
-- Its tide is the tide model's, rounded, for its own station and time. Its drift is read off the
-  survey's one drift curve, at a place that's fixed by that time and the nights so far. So with
-  those two taken off, all the readings of an occupation are equal, and no tare falls within one.
+- A reading's tide is the tide model's for its station and time, rounded. Its drift comes from the
+  survey's one drift curve, and depends only on its time and the nights before it.
+- No tare falls within an occupation: with the tide and the drift taken off, its readings are equal.
 - Every carried leg joins two different stations. A night joins the base to itself, and has no tare.
-  Every place on the grid has a station, and the meter visits them all.
+- Every place on the grid has a station, and the meter visits them all.
 - The meter starts and ends at the base, and goes from one loop to another only through it. No trip
-  from the base covers more than `--loop` stations. The base is occupied once at the start and then
-  once for each loop, or twice in the step pattern, and once more after each night.
-- Field days begin 24 hours apart. Each opens and closes at the base, and its readings are over
-  within `--day-hours` of its first. All the visits to a loop's stations are on one day. Without
-  `--day-hours` there's no night.
-- With and without `--day-hours`, a survey has the same stations, true values and bodies, and the
-  same carried legs in the same order, each with the same tare unless one is placed on it.
+  from the base covers more than `--loop` stations.
+- The base is occupied once at the start, once for each loop (twice in the step pattern), and once
+  more after each night.
+- Field days begin 24 hours apart. Each opens and closes at the base, and lasts at most
+  `--day-hours`. All the visits to a loop's stations are on one day. Without `--day-hours` there's
+  no night.
+- Adding `--day-hours` changes no station, station's signal or buried body. The carried legs join
+  the same stations in the same order, and keep their tares, except where either survey places one.
+  The times, tides and drift can change.
 - Every placed tare is there, on the carried leg just before its reading, and at exactly its size.
-- A survey with placed tares has the same stations, bodies, times, tides and drift as the one with
-  none, the same tare on every other leg, and the same readings before the first placed tare.
+- Placing tares changes no station, body, time, tide or drift, no other leg's tare, and no reading
+  before the first placed tare.
 
-These proofs take the tide model, the drift curve and each station's name, signal and degrees as
-they're computed, and don't say that those are right. Nor do they say which plans are accepted, or
-how large and how frequent chance's tares are. They count the readings in order from 1, and that
-readings.csv numbers them so is only tested.
+These proofs don't say that the tide model, the drift curve, or a station's name, signal, latitude
+and longitude are right. Nor do they say which plans are accepted, or how large and how frequent
+chance's tares are. They stop short of the files, so even the numbering of the readings in
+readings.csv, which `--tare` goes by, is only tested.
 
-Proved of scoring, from the values that were read to the numbers that are to be printed:
-- An answer is scored exactly when it has the truth's stations and legs.
-- There's one row for each station and each leg, in the truth's order. It has that one's own name,
-  true values and answered values, and its error is the answer less the truth.
-- Every error is zero exactly when the answer's values are the truth's, to 0.001 µGal and apart from
-  the datum. So the truth scores zero against itself.
+Proved of scoring, once the files have been read and their values rounded to 0.001 µGal. Reading,
+rounding and printing are only tested.
+- An answer is refused exactly when its stations, its legs or their ends aren't the truth's.
+- Each station and each leg has one row, in the truth's order, with its own name, true values and
+  answered values. An error is the answer less the truth.
+- All the errors are zero exactly when the answer's values are the truth's, with stations taken
+  relative to `BASE`. So the truth scores zero against itself.
 - The summary's largest errors are the largest in the rows, and its found and missed tares add up to
-  the number of true ones. A tare that's answered exactly is never missed or spurious, and one
-  that's answered with 0 or the wrong sign is never found.
+  the number of true ones.
 - A tare is found, and counted as found, exactly when the answer on its leg is off by less than half
-  of it. However an answer splits a tare between two legs, at most one of the two shares could get
-  credit for it.
+  of it. So an answer of 0, or of the wrong sign, never finds one.
+- A leg whose tare is answered exactly is never marked missed or spurious.
+- If an answer splits a tare into two shares that add up to it, at most one is close enough to find
+  it. That doesn't rule out guessing: an answer with the whole tare on every leg finds it, and the
+  wrong guesses show in the errors and as spurious tares.
 
 Proved of the command: a run saves at most one folder, never asks for that to replace a folder with
 files in it, and changes files in no other way. `generate` exits with 0 only if the save succeeded.
