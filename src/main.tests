@@ -1,5 +1,7 @@
 // These tests run the real main on a simulated machine.
 import csv
+import file_details
+import unix { Metadata }
 import server/scenarios {
   CommandResult, check_all_or_nothing, check_concurrent, read_file, run_command, write_file,
 }
@@ -174,6 +176,32 @@ test "a folder with any file of mine in it is left as it is" with scenarios {
     write_file(mine, "mine")
     expect run_command("generate s --seed 1") == refusal(1, `"s": it already exists`)
     expect contents(mine) == "mine" and read_file("s/readings.csv") is none
+  })
+}
+
+const staff = 50
+
+// An empty folder that only I and the staff may use.
+fn make_guarded_folder(path: Path) {
+  file_details.make_folder(path, 0o750)
+  file_details.chown(path, none, staff)
+}
+
+fn metadata(path: Path) -> Metadata? { file_details.metadata(path, follow: false) }
+
+fn folder_exists(path: Str) -> CommandResult {
+  refusal(1, "\"{path}\": it already exists; name a new folder inside it")
+}
+
+test "an empty folder that guards the truth is refused, and can hold a new one" with scenarios {
+  with_tool(() => {
+    make_guarded_folder("exam")
+    result = run_command("generate exam --seed 1")
+    expect metadata("exam")?.group == staff
+    expect result == folder_exists("exam")
+
+    run_cleanly("generate exam/survey --seed 7 --size 3x1 --tare-chance 0 --tare 10:80")
+    expect metadata("exam") is some(exam) and exam.group == staff and exam.mode == 0o750
   })
 }
 
