@@ -43,7 +43,7 @@ const file_error: u8 = 1
 const usage_error: u8 = 2
 
 // A run changes files in one way only: it saves at most one new folder, and never asks for that to
-// replace what's there.
+// replace what's there, not even an empty folder.
 claim never uses files except [
   io.read,
   file_trees.save_tree_with,
@@ -52,7 +52,9 @@ claim never uses files except [
 ]
 
 claim before file_trees.save_tree_with(_, options, _) {
-  not options.replace_target and not file_trees.save_tree_with called
+  not options.replace_target
+    and not options.allow_empty_target
+    and not file_trees.save_tree_with called
 }
 
 fn main() -> u8 {

@@ -1,9 +1,11 @@
 // These tests run the real main on a simulated machine.
 import csv
 import file_details
+import tasks
 import unix { Metadata }
 import server/scenarios {
-  CommandResult, check_all_or_nothing, check_concurrent, read_file, run_command, write_file,
+  CommandResult, check_all_or_nothing, check_concurrent, read_file, run_command, start_command,
+  write_file,
 }
 
 fn with_tool(scene: fn()) { scenarios.run(main, autostart: false, scene) }
@@ -189,6 +191,12 @@ fn make_guarded_folder(path: Path) {
 
 fn metadata(path: Path) -> Metadata? { file_details.metadata(path, follow: false) }
 
+fn everything_here() -> List<Metadata?> {
+  io.walk(".", _ => true).map(entry => metadata(entry.path))
+}
+
+fn file_exists(path: Str) -> CommandResult { refusal(1, "\"{path}\": it already exists") }
+
 fn folder_exists(path: Str) -> CommandResult {
   refusal(1, "\"{path}\": it already exists; name a new folder inside it")
 }
@@ -202,6 +210,69 @@ test "an empty folder that guards the truth is refused, and can hold a new one" 
 
     run_cleanly("generate exam/survey --seed 7 --size 3x1 --tare-chance 0 --tare 10:80")
     expect metadata("exam") is some(exam) and exam.group == staff and exam.mode == 0o750
+  })
+}
+
+table Existing   | is_folder: Bool {
+  empty_folder   | true
+  full_folder    | true
+  link_to_folder | true
+  file           | false
+  pipe           | false
+  link_to_file   | false
+  broken_link    | false
+}
+
+fn Existing.make(self, path: Path) {
+  make_guarded_folder("/here/other")
+  write_file("other/notes.txt", "mine")
+  match self {
+    :empty_folder => make_guarded_folder(path)
+    :full_folder => io.rename("other", path)
+    :link_to_folder => file_details.make_symlink("/here/other", path)
+    :file => io.rename("other/notes.txt", path)
+    :pipe => file_details.make_pipe(path, 0o600)
+    :link_to_file => file_details.make_symlink("/here/other/notes.txt", path)
+    :broken_link => file_details.make_symlink("/here/nowhere", path)
+  }
+}
+
+test "whatever has the survey's name is refused and left untouched" with scenarios {
+  existing = each(Existing.all)
+  name = each("year/exam", "year/exam/", "./year//exam", "/here/year/exam")
+  with_tool(() => {
+    io.make_folders("year")
+    existing.make("year/exam")
+    before = everything_here()
+    result = run_command("generate {name} --seed 1 --size 2x1")
+    expect everything_here() == before
+    expect result == if existing.is_folder { folder_exists(name) } else { file_exists(name) }
+  })
+}
+
+test "a folder that's named by dots already exists" with scenarios {
+  name = each(".", "./", "..", "/", "exam/.", "exam/..")
+  with_tool(() => {
+    make_guarded_folder("exam")
+    before = everything_here()
+    expect run_command("generate {name} --seed 7 --size 2x1") == folder_exists(name)
+    expect everything_here() == before
+  })
+}
+
+test "a folder that I make while generate runs isn't replaced" with scenarios {
+  delay = each(0..40) * 2ms
+  with_tool(() => {
+    run = start_command("generate exam --seed 1 --size 2x1")
+    _ = tasks.sleep(delay)
+    make_guarded_folder("exam") catch io.Error { reason: :exists, .. } {
+      expect run.wait_for_exit(10s) == 0
+      return
+    }
+
+    mine = metadata("exam")
+    expect run.wait_for_exit(10s) == 1 and run.stderr() == folder_exists("exam").stderr
+    expect metadata("exam") == mine and io.list_names(".") == ["exam"]
   })
 }
 
