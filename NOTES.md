@@ -28,6 +28,7 @@ None.
     exactly its size.
 14. Placing a tare changes no earlier reading, no station, time, tide or drift, and no tare
     elsewhere.
+15. Making a survey never replaces a folder of mine, or changes who may use it.
 
 ## Other rules
 - A loop plan is how many stations a loop covers, the pattern in which they're visited, and how many
@@ -38,8 +39,9 @@ None.
 - The "terrain signal" is all of a station's gravity, including normal gravity, so readings are near
   980,000,000 µGal and a student can carry on to a Bouguer anomaly.
 - Any seed is accepted, with no warning, however easy it is to guess.
-- `generate` makes a new folder, or takes the place of an empty one. Its parent has to exist, and it
-  can't be named as `.`.
+- The parent of a survey's folder has to exist. A link counts as a name that exists, even if it
+  leads nowhere, and one that leads to a folder gets the advice for a folder. A bad plan is reported
+  before a name that exists.
 - A `generate` that's interrupted while it writes leaves a hidden .partial-tree-of-NAME beside the
   folder. The next `generate` to that name removes it.
 - A survey has at least two stations, and the spacing is in whole millimetres.

@@ -32,6 +32,10 @@ seed too large to guess. Here's the score of an answer that's right but for one 
 
 ## Planning a survey
 
+`generate` only makes a new folder. It refuses any name that exists, even an empty folder or `.`,
+and leaves it untouched. To guard the truth with a folder's group or access list, make the survey
+inside that folder, as in `generate exam/survey`.
+
 | Option | Default | Meaning |
 |-|-|-|
 | `--seed` | required | Chooses the terrain, the date, the drift and the tares |
@@ -234,8 +238,8 @@ rounding and printing are only tested.
   it. That doesn't rule out guessing: an answer with the whole tare on every leg finds it, and the
   wrong guesses show in the errors and as spurious tares.
 
-Proved of the command: a run saves at most one folder, never asks for that to replace a folder with
-files in it, and changes files in no other way. `generate` exits with 0 only if the save succeeded.
+Proved of the command: a run saves at most one folder, never asks for that to replace a folder, even
+an empty one, and changes files in no other way. `generate` exits with 0 only if the save succeeded.
 The saving itself is done by Stet's library, and is only tested here.
 
 Checked by the compiler: the generator can't reach a clock, a file or the system's randomness,
@@ -263,4 +267,5 @@ Only tested:
   the drift is slow, and the sizes and frequency of chance's tares.
 - The RMS errors, the threshold for spurious tares, their count and the report's text,
   all against a plain model; and the summary that `generate` prints.
-- That a survey's folder appears whole or not at all, and replaces none of your files.
+- That a survey's folder appears whole or not at all, and that whatever has its name is left
+  untouched, even a folder that's made during the run.

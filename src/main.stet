@@ -1,5 +1,6 @@
 // The gravsim command. This is the only module that touches files or the terminal.
 import cli
+import error
 import file_trees
 import io
 import system
@@ -45,7 +46,7 @@ const usage_error: u8 = 2
 // A run changes files in one way only: it saves at most one new folder, and never asks for that to
 // replace what's there, not even an empty folder.
 claim never uses files except [
-  io.read,
+  files.read,
   file_trees.save_tree_with,
   file_trees.TreeWriter.add_folder,
   file_trees.TreeWriter.add_file,
@@ -72,7 +73,10 @@ fn generate(folder: Path, options: GenerateOptions) -> u8 {
     return io.report(usage_error, "gravsim: {e.message()}")
   }
 
-  save(made, folder) catch e { return io.report(file_error, "gravsim: {e.detail()}") }
+  save(made, folder) catch e {
+    return io.report(file_error, "gravsim: {why_unsaved(folder, e)}")
+  }
+
   print(made.summary())
 }
 
@@ -92,16 +96,21 @@ fn GenerateOptions.plan(self) -> Plan {
 
 // The folder appears whole or not at all, so readings never lie beside another survey's truth.
 fn save(made: Dataset, folder: Path) {
-  options = system.TreeOptions {
-    max_total_bytes: Size.largest(),
-    mode: 0o666,
-    allow_empty_target: true,
-  }
-
+  options = system.TreeOptions { max_total_bytes: Size.largest(), mode: 0o666 }
   file_trees.save_tree_with(folder, options, tree => {
     tree.add_folder(dataset.truth_folder)
     for file in dataset.File.all { tree.add_file(file.path, add => made.write(file, add)) }
   })
+}
+
+// A save calls a name such as `.` invalid, and doesn't say what kind of thing is in its way.
+fn why_unsaved(folder: Path, failure: error.Error) -> LogLine {
+  is_taken = failure.had_no_effect() and (io.exists(folder) catch _ { false })
+  if not is_taken { return failure.detail() }
+
+  taken = io.error(folder, :exists)
+  is_folder = (io.stat(folder)?.kind == :folder) catch _ { false }
+  if is_folder { "{taken}; name a new folder inside it" } else { "{taken}" }
 }
 
 fn print_score(truth: Path, answer: Path) -> u8 {
@@ -109,7 +118,7 @@ fn print_score(truth: Path, answer: Path) -> u8 {
 
   scored = score.compare(load_truth(truth), load(answer)) catch e {
     return match e {
-      io.Error(error) => io.report(file_error, "gravsim: {error}")
+      io.Error(failure) => io.report(file_error, "gravsim: {failure}")
       BadFile(bad) =>
         io.report(file_error, "gravsim: {bad.path}: {system.unquoted_line(bad.problem)}")
       score.Mismatch(mismatch) =>

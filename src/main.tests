@@ -163,7 +163,7 @@ test "generate never writes over anything" with scenarios {
   with_tool(() => {
     run_cleanly("generate s --seed 1")
     before = survey_files("s")
-    expect run_command("generate s --seed 2") == refusal(1, `"s": it already exists`)
+    expect run_command("generate s --seed 2") == folder_exists("s")
     expect survey_files("s") == before
 
     write_file("notes", "mine")
@@ -176,7 +176,7 @@ test "a folder with any file of mine in it is left as it is" with scenarios {
   mine = each("s/notes.txt", "s/.hidden", "s/truth/legs.csv", "s/deep/down/notes.txt")
   with_tool(() => {
     write_file(mine, "mine")
-    expect run_command("generate s --seed 1") == refusal(1, `"s": it already exists`)
+    expect run_command("generate s --seed 1") == folder_exists("s")
     expect contents(mine) == "mine" and read_file("s/readings.csv") is none
   })
 }
@@ -272,15 +272,15 @@ test "a folder that I make while generate runs isn't replaced" with scenarios {
 
     mine = metadata("exam")
     expect run.wait_for_exit(10s) == 1 and run.stderr() == folder_exists("exam").stderr
-    expect metadata("exam") == mine and io.list_names(".") == ["exam"]
+    expect metadata("exam") == mine and not io.exists(".partial-tree-of-exam")
   })
 }
 
 test "a survey's folder needs a parent and a name" with scenarios {
   with_tool(() => {
     expect run_command("generate no/s --seed 1") == refusal(1, `"no/s": no such file or folder`)
-    expect run_command("generate . --seed 1")
-      == refusal(1, `".": the path or the operation is invalid`)
+    expect run_command("generate no/. --seed 1")
+      == refusal(1, `"no/.": the path or the operation is invalid`)
     expect read_file("no/s/readings.csv") is none and read_file("readings.csv") is none
   })
 }

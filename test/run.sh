@@ -8,7 +8,6 @@ expect_files() {
   "$PROGRAM" generate first $2 > /dev/null
 
   # A run's time zone, language and folder make no difference to the files.
-  mkdir second
   TZ=Pacific/Auckland LC_ALL=de_DE.UTF-8 "$PROGRAM" generate second $2 > /dev/null
   diff -r first second
 
