@@ -954,3 +954,16 @@ test "a row with only some of its scored cells empty is refused, in any file" wi
     expect result.exit_code == 1 and result.stdout == ""
   })
 }
+
+fn answer_is_link(path: Str) -> CommandResult {
+  refusal(1, "{path}: it's a symbolic link, and an answer has to be a folder of its own")
+}
+
+test "an answer that's a link to the truth gets no marks" with scenarios {
+  with_tool(() => {
+    write_solution("survey/truth", three_stations, one_tare)
+    io.make_folders("subs")
+    file_details.make_symlink("../survey/truth", "subs/alice")
+    expect run_command("score survey/truth subs/alice") == answer_is_link("subs/alice")
+  })
+}
