@@ -967,3 +967,54 @@ test "an answer that's a link to the truth gets no marks" with scenarios {
     expect run_command("score survey/truth subs/alice") == answer_is_link("subs/alice")
   })
 }
+
+// Any mix of these after a name still names the same folder.
+table Ending | text: Str {
+  slash      | "/"
+  dot        | "/."
+}
+
+type Endings = List<Ending> where it.size <= 5
+
+fn spelled(name: Str, endings: Endings) -> Text {
+  name + endings.map(ending => ending.text).join("")
+}
+
+table LinkTarget | path: Str {
+  truth          | "/here/truth"
+  other_answer   | "bob"
+  file           | "bob/legs.csv"
+  nothing        | "nowhere"
+  itself         | "alice"
+}
+
+test "an answer is refused if it's a link, however it's spelled and wherever it leads" (
+  target: LinkTarget,
+  endings: Endings,
+) with scenarios {
+  answer = spelled("subs/alice", endings)
+  with_tool(() => {
+    write_solution("truth", three_stations, one_tare)
+    write_solution("subs/bob", three_stations, one_tare)
+    file_details.make_symlink(system.any_path(target.path), "subs/alice")
+    expect run_command("score truth {answer}") == answer_is_link(system.any_path(answer).display())
+  })
+}
+
+test "a link is fine as the truth, higher up, or as both folders spelled alike" (endings: Endings)
+    with scenarios {
+  with_tool(() => {
+    write_solution("survey/truth", three_stations, one_tare)
+    write_solution("subs/bob", three_stations, four_legs(["0", "96", "0", "0"]))
+    file_details.make_symlink("survey/truth", "key")
+    file_details.make_symlink("survey", "exam")
+    file_details.make_symlink("subs", "class")
+
+    plain = run_command("score survey/truth subs/bob")
+    key = spelled("key", endings)
+    expect plain.exit_code == 0 and run_command("score {key} subs/bob") == plain
+    expect run_command("score exam/truth {spelled("class/bob", endings)}") == plain
+    expect run_command("score {key} {key}") == run_command("score survey/truth survey/truth")
+    expect run_command("score {key}/./ {key}") == answer_is_link(system.any_path(key).display())
+  })
+}
