@@ -174,8 +174,10 @@ station and every leg once. Rows and columns may be in any order, other columns 
 values may have fractions. A row whose scored cells are all empty or only spaces, as spreadsheets
 leave, is skipped. An empty cell is never taken as 0. test/reduce.py has a small reducer.
 
-Keep the truth outside the answer's folder. `score` follows a link that stays inside that folder, so
-an answer could otherwise link to the truth and score perfectly.
+`score TRUTH ANSWER` refuses an ANSWER that is itself a symbolic link, wherever it leads, unless
+TRUTH is spelled exactly the same. TRUTH may be a link, and so may folders higher up either path.
+A copy of the truth, a hard link or a link higher up isn't noticed, so unpack each answer apart from
+the truth.
 
 - An error is the answer less the truth. Stations are compared relative to `BASE`, so any datum
   will do.
@@ -254,6 +256,7 @@ Only tested:
   signal are checked against its printed place and time, on grids of up to 1000 km.
 - That `score` takes its first folder as the truth, that other columns and empty rows never change a
   score, and that an empty row is never read as a station or a leg.
+- That an answer's folder is refused if it's a link, however it's spelled.
 - That a seed gives byte-identical files. test/run.sh pins those of twelve plans, which cover the
   default, every pattern, the widest grid, the finest spacing, field days and placed tares.
 - That each option reaches the survey, which plans are refused, the timetable, and the order of the

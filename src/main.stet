@@ -62,7 +62,7 @@ fn main() -> u8 {
   command = cli.read<Command>("gravsim") catch e { return cli.report(e) }
   match command {
     :generate(folder, options) => generate(folder.path(), options)
-    :score(truth, answer) => print_score(truth.path(), answer.path())
+    :score(truth, answer) => print_score(truth, answer)
   }
 }
 
@@ -113,10 +113,13 @@ fn why_unsaved(folder: Path, failure: error.Error) -> LogLine {
   if is_folder { "{taken}; name a new folder inside it" } else { "{taken}" }
 }
 
-fn print_score(truth: Path, answer: Path) -> u8 {
-  claim never uses files except [io.read]
+fn print_score(truth: cli.File, answer: cli.File) -> u8 {
+  claim never uses files except [files.read]
 
-  scored = score.compare(load_truth(truth), load(answer)) catch e {
+  scored = {
+    if answer.text() != truth.text() { refuse_link(answer) }
+    score.compare(load_truth(truth.path()), load(answer.path()))
+  } catch e {
     return match e {
       io.Error(failure) => io.report(file_error, "gravsim: {failure}")
       BadFile(bad) =>
@@ -130,6 +133,22 @@ fn print_score(truth: Path, answer: Path) -> u8 {
 }
 
 data BadFile { path: Path, problem: Text }
+
+// A student's archive can hold a link to the truth in place of the answer's folder.
+fn refuse_link(answer: cli.File) {
+  // With a slash after it, a final `/.` drops out of the Path, and slashes don't follow a link.
+  stat = io.stat_no_follow("{answer.setting()}/") catch io.Error {
+    reason: :not_folder | :denied | :invalid,
+    ..,
+  } {
+    return  // Nothing below it can be read either, and that read says why.
+  }
+
+  if stat?.kind == :link {
+    problem = "it's a symbolic link, and an answer has to be a folder of its own"
+    fail BadFile { path: answer.path(), problem }
+  }
+}
 
 // An answer's names have to be the truth's, so this rules out an empty one there too.
 fn load_truth(folder: Path) -> Solution {
