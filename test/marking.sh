@@ -20,6 +20,12 @@ expect_refusal() {
   echo "gravsim: $2" | diff - stderr
 }
 
+# The runtime's limits would add a line of their own if this link were followed.
+echo "station,gravity_ugal" > outside.csv
+copy_without answer stations.csv
+ln -s ../outside.csv answer/stations.csv
+expect_refusal "survey/truth answer" "answer/stations.csv: it's not an ordinary file"
+
 copy_without answer stations.csv
 mkfifo answer/stations.csv
 expect_refusal "survey/truth answer" "answer/stations.csv: it's not an ordinary file"
