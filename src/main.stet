@@ -4,6 +4,7 @@ import error
 import file_trees
 import io
 import system
+import unix { FileInfo }
 import generator/dataset { Dataset }
 import generator/plan {
   Chance, Count, DayHours, GridSize, Pattern, PlacedTare, Plan, Spacing, Unworkable,
@@ -114,7 +115,15 @@ fn why_unsaved(folder: Path, failure: error.Error) -> LogLine {
 }
 
 fn print_score(truth: cli.File, answer: cli.File) -> u8 {
-  claim never uses files except [files.read]
+  // Files are only opened to read, and by their name in an open folder. That way of opening follows
+  // no link, and takes no pipe or device.
+  claim never uses files except [
+    io.stat_no_follow,
+    FileInfo.open_parent,
+    Disk.open,
+    io.File.read_all,
+  ]
+  claim before Disk.open(at, mode, _) { at is :in_parent(_, _) and mode is :read }
 
   scored = {
     if answer.text() != truth.text() { refuse_link(answer) }

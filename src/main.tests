@@ -4,8 +4,8 @@ import file_details
 import tasks
 import unix { Metadata }
 import server/scenarios {
-  CommandResult, check_all_or_nothing, check_concurrent, read_file, run_command, start_command,
-  write_file,
+  CommandResult, check_all_or_nothing, check_concurrent, main_host, read_file, run_command,
+  start_command, write_file,
 }
 
 fn with_tool(scene: fn()) { scenarios.run(main, autostart: false, scene) }
@@ -1016,5 +1016,84 @@ test "a link is fine as the truth, higher up, or as both folders spelled alike" 
     expect run_command("score exam/truth {spelled("class/bob", endings)}") == plain
     expect run_command("score {key} {key}") == run_command("score survey/truth survey/truth")
     expect run_command("score {key}/./ {key}") == answer_is_link(system.any_path(key).display())
+  })
+}
+
+type OddFile = pipe | folder | link_inside | link_outside | link_to_pipe | broken_link
+
+fn OddFile.make(self, path: Path) {
+  match self {
+    :pipe => file_details.make_pipe(path, 0o600)
+    :folder => write_file("{path.display()}/draft.csv", three_stations)
+    :link_inside => file_details.make_symlink("moved.csv", path)
+    :link_outside => file_details.make_symlink("../whole/legs.csv", path)
+    :link_to_pipe => {
+      file_details.make_pipe("pipe", 0o600)
+      file_details.make_symlink("../pipe", path)
+    }
+    :broken_link => file_details.make_symlink("nowhere", path)
+  }
+}
+
+test "only an ordinary file is read, under either name in either folder" with scenarios {
+  odd = each(OddFile.all)
+  name = each("stations.csv", "legs.csv")
+  folders = each("whole odd", "odd whole", "odd odd")
+  with_tool(() => {
+    write_solution("whole", three_stations, one_tare)
+    write_solution("odd", three_stations, one_tare)
+    io.rename("odd/{name}", "odd/moved.csv")
+    odd.make("odd/{name}")
+    expect run_command("score {folders}") == refusal(1, "odd/{name}: it's not an ordinary file")
+  })
+}
+
+test "a file that's swapped while score runs is never followed or waited on" with scenarios {
+  turn = each(0..60)
+  with_tool(() => {
+    write_solution("truth", three_stations, one_tare)
+    write_solution("answer", three_stations, one_tare)
+
+    // The disk fails the test if the program reads through the link or waits on the pipe.
+    main_host().edit_disk(disk => disk.simulate_swap_attack("answer", turn))
+    result = run_command("score truth answer")
+    if result.exit_code != 0 {
+      expect result.exit_code == 1 and result.stdout == "" and result.stderr.lines().size == 1
+    }
+  })
+}
+
+test "a device is not an ordinary file" with scenarios {
+  with_tool(() => {
+    write_solution("truth", three_stations, one_tare)
+    write_solution("/dev", three_stations, one_tare)
+    expect run_command("score truth /dev")
+      == refusal(1, "/dev/stations.csv: it's not an ordinary file")
+  })
+}
+
+test "a file that can't be found is named, with the reason" with scenarios {
+  (answer, message) = each(
+    ("half", `"half/legs.csv": no such file or folder`),
+    ("half/.", `"half/legs.csv": no such file or folder`),
+    ("absent", `"absent/stations.csv": no such file or folder`),
+    ("truth/legs.csv", `"truth/legs.csv/stations.csv": it isn't a folder`),
+    ("truth/legs.csv/a", `"truth/legs.csv/a/stations.csv": it isn't a folder`),
+  )
+  with_tool(() => {
+    write_solution("truth", three_stations, one_tare)
+    write_file("half/stations.csv", three_stations)
+    expect run_command("score truth {answer}") == refusal(1, message)
+  })
+}
+
+test "a folder that I may enter but not list is scored" with scenarios {
+  with_tool(() => {
+    write_solution("truth", three_stations, one_tare)
+    write_solution("answer", three_stations, four_legs(["0", "96", "0", "0"]))
+    plain = run_command("score truth answer")
+    file_details.chmod("truth", 0o100)
+    file_details.chmod("answer", 0o100)
+    expect plain.exit_code == 0 and run_command("score truth answer") == plain
   })
 }

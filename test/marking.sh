@@ -20,12 +20,27 @@ expect_refusal() {
   echo "gravsim: $2" | diff - stderr
 }
 
-# The runtime's limits would add a line of their own if this link were followed.
-echo "station,gravity_ugal" > outside.csv
-copy_without answer stations.csv
-ln -s ../outside.csv answer/stations.csv
-expect_refusal "survey/truth answer" "answer/stations.csv: it's not an ordinary file"
+# The runtime's limits would add a line of their own if a link out of the folder were followed.
+for file in stations.csv legs.csv; do
+  for make in mkfifo mkdir "ln -s ../survey/truth/$file" "ln -s $PWD/survey/readings.csv" \
+      "ln -s parts.csv" "ln -s /dev/zero" "ln -s nowhere"; do
+    copy_without odd $file
+    $make odd/$file
+    for folders in "survey/truth odd" "odd survey/truth" "odd odd"; do
+      expect_refusal "$folders" "odd/$file: it's not an ordinary file"
+    done
+  done
+done
 
-copy_without answer stations.csv
-mkfifo answer/stations.csv
-expect_refusal "survey/truth answer" "answer/stations.csv: it's not an ordinary file"
+# Nor do they mind a link as the folder itself, even one that leads out of the other folder.
+ln -s survey/truth alice
+ln -s / survey/truth/root
+for answer in alice alice/ alice/. survey/truth/root; do
+  expect_refusal "survey/truth $answer" \
+    "$answer: it's a symbolic link, and an answer has to be a folder of its own"
+done
+
+"$PROGRAM" score survey/truth survey/truth > perfect
+for folders in "alice survey/truth" "alice alice" "alice survey/truth/root$PWD/survey/truth"; do
+  "$PROGRAM" score $folders 2>&1 | diff perfect -
+done
