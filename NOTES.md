@@ -29,6 +29,7 @@ None.
 14. Placing a tare changes no earlier reading, no station, time, tide or drift, and no tare
     elsewhere.
 15. Making a survey never replaces a folder of mine, or changes who may use it.
+16. Nothing that an answer's folder holds makes `score` wait or follow a symbolic link.
 
 ## Other rules
 - A loop plan is how many stations a loop covers, the pattern in which they're visited, and how many
@@ -79,6 +80,6 @@ None.
 - A row with only some of its scored cells empty is refused, and so is one with the wrong number of
   cells, even if they're all empty or the missing one isn't scored. Semicolons and headings in
   capitals are refused too. Each message says why.
-- `score` waits on a named pipe for as long as nobody writes to it. It refuses a link that leaves
-  the answer's folder, and follows one that stays inside.
+- `score` reports only the first thing that it refuses. It looks at whether ANSWER is a link, then
+  at the truth's files, and then at the answer's, with stations.csv before legs.csv.
 - The base is left out of the stations' RMS error, since its error is always 0.

@@ -179,6 +179,9 @@ TRUTH is spelled exactly the same. TRUTH may be a link, and so may folders highe
 A copy of the truth, a hard link or a link higher up isn't noticed, so unpack each answer apart from
 the truth.
 
+In either folder, stations.csv and legs.csv have to be ordinary files. A pipe, a device, a folder or
+a symbolic link is refused at once, even a link that stays inside the folder.
+
 - An error is the answer less the truth. Stations are compared relative to `BASE`, so any datum
   will do.
 - A leg's drift is the change from the first reading of one occupation to the first of the next.

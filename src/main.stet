@@ -183,8 +183,26 @@ fn load(folder: Path) -> Solution {
 }
 
 fn parse_file<T: Owned>(path: Path, parse: fn([u8]) -> T fails solution.Malformed) -> T {
-  bytes = io.read(path)
+  bytes = open_ordinary_file(path).read_all()
   parse(bytes) catch e { fail BadFile { path, problem: e.message } }
+}
+
+// The first test only gives the reason. It's the way of opening that keeps out a link or a pipe,
+// even one that's swapped in afterward. An `io.Folder` would too, but it needs the right to list.
+fn open_ordinary_file(path: Path) -> io.File {
+  if io.stat_no_follow(path) is some(stat) and stat.kind is not :file {
+    fail BadFile { path, problem: "it's not an ordinary file" }
+  }
+
+  folder = match FileInfo.open_parent(path, :read) {
+    :ok(handle) => handle
+    :failed(reason) => fail io.error(path, reason)
+  }
+
+  match Disk.open(:in_parent(folder.id(), path), :read, :default) {
+    :ok(handle) => io.File.of(handle, path.display())
+    :failed(reason) => fail io.error(path, reason)
+  }
 }
 
 fn print(text: Str) -> u8 {
