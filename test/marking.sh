@@ -44,3 +44,9 @@ done
 for folders in "alice survey/truth" "alice alice" "alice survey/truth/root$PWD/survey/truth"; do
   "$PROGRAM" score $folders 2>&1 | diff perfect -
 done
+
+# A sparse file is tiny in an archive.
+copy_without answer stations.csv
+truncate -s 1G answer/stations.csv
+expect_refusal "survey/truth answer" \
+  "answer/stations.csv: it's too large; the most allowed is 100,000,000 bytes"
