@@ -121,9 +121,23 @@ fn print_score(truth: cli.File, answer: cli.File) -> u8 {
     io.stat_no_follow,
     FileInfo.open_parent,
     Disk.open,
+    io.File.size,
     io.File.read_all,
   ]
   claim before Disk.open(at, mode, _) { at is :in_parent(_, _) and mode is :read }
+
+  // Once the truth is in, a file is only read if it's within its limit, and no further if it grows.
+  claim before io.File.read_all(_, max_bytes) {
+    if load_truth returned _ {
+      last io.File.size(_) returned size
+        and size <= max_bytes
+        and last open_ordinary_file(path) returned _
+        and ((path.bytes == stations_file(answer.path()).bytes
+            and is_limit_from(stations_file(truth.path()), max_bytes))
+          or (path.bytes == legs_file(answer.path()).bytes
+            and is_limit_from(legs_file(truth.path()), max_bytes)))
+    }
+  }
 
   scored = {
     if answer.text() != truth.text() { refuse_link(answer) }
@@ -140,6 +154,16 @@ fn print_score(truth: cli.File, answer: cli.File) -> u8 {
 
   print(report.as_text(scored))
 }
+
+// Whether `max_bytes` is the limit that the truth's file at `truth_file` sets for an answer's.
+spec fn is_limit_from(truth_file: Path, max_bytes: Int) -> Bool {
+  any io.stat_no_follow(path) returned some(stat) {
+    path.bytes == truth_file.bytes and max_bytes == max(100_000_000, 20 * stat.size)
+  }
+}
+
+fn stations_file(folder: Path) -> Path { "{folder}/stations.csv" }
+fn legs_file(folder: Path) -> Path { "{folder}/legs.csv" }
 
 data BadFile { path: Path, problem: Text }
 
@@ -163,12 +187,12 @@ fn refuse_link(answer: cli.File) {
 fn load_truth(folder: Path) -> Solution {
   truth = load(folder)
   if truth.stations.has("") {
-    fail BadFile { path: "{folder}/stations.csv", problem: "a station's name is empty" }
+    fail BadFile { path: stations_file(folder), problem: "a station's name is empty" }
   }
 
   for number, leg in truth.legs {
     if leg.from.is_empty() or leg.to.is_empty() {
-      fail BadFile { path: "{folder}/legs.csv", problem: "leg {number}'s from or to is empty" }
+      fail BadFile { path: legs_file(folder), problem: "leg {number}'s from or to is empty" }
     }
   }
 
@@ -177,8 +201,8 @@ fn load_truth(folder: Path) -> Solution {
 
 fn load(folder: Path) -> Solution {
   Solution {
-    stations: parse_file("{folder}/stations.csv", solution.read_stations),
-    legs: parse_file("{folder}/legs.csv", solution.read_legs),
+    stations: parse_file(stations_file(folder), solution.read_stations),
+    legs: parse_file(legs_file(folder), solution.read_legs),
   }
 }
 

@@ -50,3 +50,36 @@ copy_without answer stations.csv
 truncate -s 1G answer/stations.csv
 expect_refusal "survey/truth answer" \
   "answer/stations.csv: it's too large; the most allowed is 100,000,000 bytes"
+
+# Copies the truth's file $2 into the folder $1, with a note that brings it to exactly $3 bytes.
+pad() {
+  rows=$(sed '1s/$/,note/; 2,$s/$/,/' survey/truth/$2)
+  { printf %s "$rows"; head -c $(($3 - ${#rows})) /dev/zero | tr '\0' x; } > $1/$2
+}
+
+# Checks that the answer's file $1 may have $3 bytes and no more, when the truth's has $2.
+expect_limit() {
+  copy_without truth $1
+  pad truth $1 $2
+  copy_without answer $1
+  most=$(echo $3 | tr -d ,)
+  pad answer $1 $most
+  "$PROGRAM" score truth answer | diff perfect -
+  for size in $((most + 1)) 100G; do
+    truncate -s $size answer/$1
+    expect_refusal "truth answer" "answer/$1: it's too large; the most allowed is $3 bytes"
+  done
+}
+
+for files in "stations.csv legs.csv" "legs.csv stations.csv"; do
+  set -- $files
+  expect_limit $1 1000 100,000,000
+  expect_limit $1 5000000 100,000,000
+  expect_limit $1 5000001 100,000,020
+
+  # The truth has no limit, and a large file there only raises that of the same name.
+  pad truth $1 100000001
+  copy_without answer $2
+  truncate -s 100000001 answer/$2
+  expect_refusal "truth answer" "answer/$2: it's too large; the most allowed is 100,000,000 bytes"
+done
