@@ -29,7 +29,8 @@ None.
 14. Placing a tare changes no earlier reading, no station, time, tide or drift, and no tare
     elsewhere.
 15. Making a survey never replaces a folder of mine, or changes who may use it.
-16. Nothing that an answer's folder holds makes `score` wait or follow a symbolic link.
+16. Nothing that an answer's folder holds makes `score` wait, follow a symbolic link, or read a file
+    beyond the size limit.
 
 ## Other rules
 - A loop plan is how many stations a loop covers, the pattern in which they're visited, and how many

@@ -180,7 +180,9 @@ A copy of the truth, a hard link or a link higher up isn't noticed, so unpack ea
 the truth.
 
 In either folder, stations.csv and legs.csv have to be ordinary files. A pipe, a device, a folder or
-a symbolic link is refused at once, even a link that stays inside the folder.
+a symbolic link is refused at once, even a link that stays inside the folder. An answer's file is
+refused, without being read, if it's larger than both 100,000,000 bytes and 20 times the truth's file
+of the same name. The truth has no such limit.
 
 - An error is the answer less the truth. Stations are compared relative to `BASE`, so any datum
   will do.
@@ -247,6 +249,12 @@ Proved of the command: a run saves at most one folder, never asks for that to re
 an empty one, and changes files in no other way. `generate` exits with 0 only if the save succeeded.
 The saving itself is done by Stet's library, and is only tested here.
 
+Proved of the way that `score` asks for files. That Stet's library does as it's asked is only tested.
+- It opens a file only to read it, and only in a way that doesn't follow a link at the file's name,
+  or take a pipe or a device.
+- It reads an answer's file only after finding that its size is within the limit, and holds the read
+  to that limit, in case the file grows.
+
 Checked by the compiler: the generator can't reach a clock, a file or the system's randomness,
 scoring can't call the generator, and `score` only reads files.
 
@@ -259,7 +267,8 @@ Only tested:
   signal are checked against its printed place and time, on grids of up to 1000 km.
 - That `score` takes its first folder as the truth, that other columns and empty rows never change a
   score, and that an empty row is never read as a station or a leg.
-- That an answer's folder is refused if it's a link, however it's spelled.
+- That an answer's folder is refused if it's a link, however it's spelled, that a file of exactly
+  the size limit is scored, and that each refusal is one line with its reason.
 - That a seed gives byte-identical files. test/run.sh pins those of twelve plans, which cover the
   default, every pattern, the widest grid, the finest spacing, field days and placed tares.
 - That each option reaches the survey, which plans are refused, the timetable, and the order of the

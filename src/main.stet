@@ -141,7 +141,7 @@ fn print_score(truth: cli.File, answer: cli.File) -> u8 {
 
   scored = {
     if answer.text() != truth.text() { refuse_link(answer) }
-    score.compare(load_truth(truth.path()), load(answer.path()))
+    score.compare(load_truth(truth.path()), load_answer(answer.path(), truth.path()))
   } catch e {
     return match e {
       io.Error(failure) => io.report(file_error, "gravsim: {failure}")
@@ -185,7 +185,7 @@ fn refuse_link(answer: cli.File) {
 
 // An answer's names have to be the truth's, so this rules out an empty one there too.
 fn load_truth(folder: Path) -> Solution {
-  truth = load(folder)
+  truth = load(folder, system.no_limit, system.no_limit)
   if truth.stations.has("") {
     fail BadFile { path: stations_file(folder), problem: "a station's name is empty" }
   }
@@ -199,15 +199,35 @@ fn load_truth(folder: Path) -> Solution {
   truth
 }
 
-fn load(folder: Path) -> Solution {
+fn load_answer(folder: Path, truth: Path) -> Solution {
+  load(folder, answer_limit(stations_file(truth)), answer_limit(legs_file(truth)))
+}
+
+// The most bytes that an answer's file may have, given the truth's file of the same name.
+fn answer_limit(truth_file: Path) -> Int {
+  stat = io.stat_no_follow(truth_file) else fail io.error(truth_file, :missing)
+  max(100_000_000, 20 * stat.size)
+}
+
+fn load(folder: Path, max_stations_bytes: Int, max_legs_bytes: Int) -> Solution {
   Solution {
-    stations: parse_file(stations_file(folder), solution.read_stations),
-    legs: parse_file(legs_file(folder), solution.read_legs),
+    stations: parse_file(stations_file(folder), max_stations_bytes, solution.read_stations),
+    legs: parse_file(legs_file(folder), max_legs_bytes, solution.read_legs),
   }
 }
 
-fn parse_file<T: Owned>(path: Path, parse: fn([u8]) -> T fails solution.Malformed) -> T {
-  bytes = open_ordinary_file(path).read_all()
+fn parse_file<T: Owned>(
+  path: Path,
+  max_bytes: Int,
+  parse: fn([u8]) -> T fails solution.Malformed,
+) -> T {
+  file = open_ordinary_file(path)
+  if file.size() > max_bytes {
+    problem = "it's too large; the most allowed is {max_bytes.with_commas()} bytes"
+    fail BadFile { path, problem }
+  }
+
+  bytes = file.read_all(max_bytes)
   parse(bytes) catch e { fail BadFile { path, problem: e.message } }
 }
 
