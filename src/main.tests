@@ -1097,3 +1097,37 @@ test "a folder that I may enter but not list is scored" with scenarios {
     expect plain.exit_code == 0 and run_command("score truth answer") == plain
   })
 }
+
+test "an answer may be named with a slash or a dot, and be many times the truth's size"
+    with scenarios {
+  (folders, note) =
+    each(("truth/ subs/alice/.", ""), ("truth subs/alice/", "tied to the base. ".repeat(100)))
+  legs = "leg,from,to,drift_ugal,tare_ugal\n1,BASE,R1C2,2,0\n2,R1C2,R1C3,3,100\n3,R1C3,BASE,1,0\n"
+  expected = """
+    station  gravity     answer   error
+    BASE           0      0.000   0.000
+    R1C2       -3000  -2997.000   3.000
+    R1C3       -1500  -1504.000  -4.000
+
+    leg  from  to    drift  answer  error  tare  answer   error
+      1  BASE  R1C2      2   2.000  0.000     0   0.000   0.000
+      2  R1C2  R1C3      3   3.000  0.000   100  94.000  -6.000  found
+      3  R1C3  BASE      1   4.000  3.000     0   0.000   0.000
+
+    error in uGal    rms  largest
+    stations       3.536    4.000
+    drift          1.732    3.000
+    tares          3.464    6.000
+    tares: 1 found, 0 missed, 0 spurious
+
+    """
+  with_tool(() => {
+    write_solution("truth", three_stations, legs)
+    write_solution(
+      "subs/alice",
+      "station,gravity_ugal,notes\nBASE,0,{note}\nR1C2,-2997,\nR1C3,-1504,\n",
+      legs.replace("3,100", "3,94").replace("BASE,1,0", "BASE,4,0"),
+    )
+    expect run_command("score {folders}") == CommandResult { stdout: expected }
+  })
+}
