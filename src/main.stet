@@ -126,17 +126,13 @@ fn print_score(truth: cli.File, answer: cli.File) -> u8 {
   ]
   claim before Disk.open(at, mode, _) { at is :in_parent(_, _) and mode is :read }
 
-  // Once the truth is in, a file is only read if it's within its limit, and no further if it grows.
+  // A file is only read if it's within its limit, and no further if it grows.
   claim before io.File.read_all(_, max_bytes) {
-    if load_truth returned _ {
-      last io.File.size(_) returned size
-        and size <= max_bytes
-        and last open_ordinary_file(path) returned _
-        and ((path.bytes == stations_file(answer.path()).bytes
-            and is_limit_from(stations_file(truth.path()), max_bytes))
-          or (path.bytes == legs_file(answer.path()).bytes
-            and is_limit_from(legs_file(truth.path()), max_bytes)))
-    }
+    last open_ordinary_file(path) returned _
+      and last io.File.size(_) returned size
+      and size <= max_bytes
+      and (is_limit_of(path, max_bytes, stations_file(truth.path()), stations_file(answer.path()))
+        or is_limit_of(path, max_bytes, legs_file(truth.path()), legs_file(answer.path())))
   }
 
   scored = {
@@ -155,11 +151,13 @@ fn print_score(truth: cli.File, answer: cli.File) -> u8 {
   print(report.as_text(scored))
 }
 
-// Whether `max_bytes` is the limit that the truth's file at `truth_file` sets for an answer's.
-spec fn is_limit_from(truth_file: Path, max_bytes: Int) -> Bool {
-  any io.stat_no_follow(path) returned some(stat) {
-    path.bytes == truth_file.bytes and max_bytes == max(100_000_000, 20 * stat.size)
+// The truth's file has no limit, and its size sets the limit of the answer's.
+spec fn is_limit_of(path: Path, max_bytes: Int, truth_file: Path, answer_file: Path) -> Bool {
+  is_set_by_truth = any io.stat_no_follow(seen) returned some(stat) {
+    seen.bytes == truth_file.bytes and max_bytes == max(100_000_000, 20 * stat.size)
   }
+
+  path.bytes == truth_file.bytes or (path.bytes == answer_file.bytes and is_set_by_truth)
 }
 
 fn stations_file(folder: Path) -> Path { "{folder}/stations.csv" }
@@ -170,11 +168,10 @@ data BadFile { path: Path, problem: Text }
 // A student's archive can hold a link to the truth in place of the answer's folder.
 fn refuse_link(answer: cli.File) {
   // With a slash after it, a final `/.` drops out of the Path, and slashes don't follow a link.
-  stat = io.stat_no_follow("{answer.setting()}/") catch io.Error {
-    reason: :not_folder | :denied | :invalid,
-    ..,
-  } {
-    return  // Nothing below it can be read either, and that read says why.
+  stat = io.stat_no_follow("{answer.setting()}/") catch e {
+    // Nothing below such a path can be read either, and that read says why.
+    if e.reason is :not_folder | :denied | :invalid { return }
+    fail e
   }
 
   if stat?.kind == :link {
@@ -231,8 +228,8 @@ fn parse_file<T: Owned>(
   parse(bytes) catch e { fail BadFile { path, problem: e.message } }
 }
 
-// The first test only gives the reason. It's the way of opening that keeps out a link or a pipe,
-// even one that's swapped in afterward. An `io.Folder` would too, but it needs the right to list.
+// The look at its kind only gives the reason. It's the way of opening that keeps out a link or a
+// pipe, even one that's swapped in later. An `io.Folder` would too, but needs the right to list.
 fn open_ordinary_file(path: Path) -> io.File {
   if io.stat_no_follow(path) is some(stat) and stat.kind is not :file {
     fail BadFile { path, problem: "it's not an ordinary file" }
