@@ -1,7 +1,8 @@
 # Notes
 
 ## Open questions
-None.
+- Is 100,000,000 bytes low enough as the least limit on an answer's file? One of that size is read
+  as usual, and if it's all commas, `score` takes 2.7 GB of memory to refuse it.
 
 ## Rules that must always hold
 1. Every reading, in whole microgals, is exactly its station's signal plus the tide, the drift and

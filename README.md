@@ -10,8 +10,11 @@ Build it with `stet release -o out/gravsim`. Then:
     8 tares on 149 legs
     standard deviation in uGal: signal 2493, tide 42, drift 143, tares 137
 
-Hand out survey/readings.csv, and keep survey/truth and the seed to yourself. For an exam, choose a
-seed too large to guess. Here's the score of an answer that's right but for one tare:
+Hand out survey/readings.csv, and keep survey/truth and the seed to yourself. For an exam, draw a
+seed of at least 18 digits at random (the largest is 18446744073709551615). Use a fresh one once any
+truth has been handed out, since a seed repeats its tares on other grids.
+
+Here's the score of an answer that's right but for one tare:
 
     $ cp -r survey/truth answer
     $ sed 's/,179$/,0/' survey/truth/legs.csv > answer/legs.csv
@@ -161,7 +164,8 @@ every leg but a night, the meter is carried. Gravity is in microgals, and times 
 | truth/options.txt | The options that make this survey again |
 
 - The **signal** is GRS 80 normal gravity, a free-air gradient of 308.6 µGal/m, a Bouguer slab of
-  2670 kg/m³ and five buried spheres. It needs no terrain correction.
+  2670 kg/m³ and five buried spheres. It needs no terrain correction. The spheres may overlap. Their
+  contrasts then add, even to a density that no rock has.
 - The **tide** is Longman's (1959), with a gravimetric factor of 1.16. Subtract it from a reading.
 - The **drift** is a steady 10 to 40 µGal a working hour, up or down, plus a slow wander.
 - A **tare** is a lasting jump of 20 to 200 µGal, up or down, or of up to 2000 if it's placed.
@@ -174,15 +178,7 @@ station and every leg once. Rows and columns may be in any order, other columns 
 values may have fractions. A row whose scored cells are all empty or only spaces, as spreadsheets
 leave, is skipped. An empty cell is never taken as 0. test/reduce.py has a small reducer.
 
-`score TRUTH ANSWER` refuses an ANSWER that is itself a symbolic link, wherever it leads, unless
-TRUTH is spelled exactly the same. TRUTH may be a link, and so may folders higher up either path.
-A copy of the truth, a hard link or a link higher up isn't noticed, so unpack each answer apart from
-the truth.
-
-In either folder, stations.csv and legs.csv have to be ordinary files. A pipe, a device, a folder or
-a symbolic link is refused at once, even a link that stays inside the folder. An answer's file is
-refused, without being read, if it's larger than both 100,000,000 bytes and 20 times the truth's file
-of the same name. The truth has no such limit.
+In `score TRUTH ANSWER`, TRUTH comes first. `score` can't tell if the folders are swapped.
 
 - An error is the answer less the truth. Stations are compared relative to `BASE`, so any datum
   will do.
@@ -190,6 +186,20 @@ of the same name. The truth has no such limit.
 - A tare is *found* if the answer on its leg is off by less than half of it, and otherwise
   *missed*. The answer is first rounded to 0.001 µGal, so for a tare of 100, anything from 50.001 to
   149.999 is found. Half a microgal or more on a leg with no tare is *spurious*.
+- Don't mark by "found" alone, since guessing on every leg earns it. The guesses show in the errors
+  and as spurious tares.
+
+An answer may come from a student's archive, so `score` refuses these:
+- An ANSWER that is itself a symbolic link, wherever it leads, unless TRUTH is spelled exactly the
+  same. TRUTH may be a link, and so may folders higher up either path.
+- A stations.csv or legs.csv, in either folder, that's not an ordinary file. That means a pipe, a
+  device, a folder or a symbolic link, even one that stays inside the folder.
+- An answer's file that's larger than both 100,000,000 bytes and 20 times the truth's file of the
+  same name. It isn't read in. The truth has no such limit. A file within the limit can still take
+  up to about 27 times its size in memory.
+
+A copy of the truth, a hard link or a link higher up the path isn't noticed. So unpack each answer
+apart from the truth.
 
 The exit code is 0 whatever the score, 1 if a file can't be read, written or scored, and 2 for bad
 options.

@@ -1,5 +1,7 @@
 # Reviews
 
+The owner has since settled all the questions below. README.md and NOTES.md say what holds today.
+
 ## 2027-01-07, at 2374f0d
 
 **No bug found.**
