@@ -1098,11 +1098,13 @@ test "a folder that I may enter but not list is scored" with scenarios {
   })
 }
 
+const three_legs =
+  "leg,from,to,drift_ugal,tare_ugal\n1,BASE,R1C2,2,0\n2,R1C2,R1C3,3,100\n3,R1C3,BASE,1,0\n"
+
 test "an answer may be named with a slash or a dot, and be many times the truth's size"
     with scenarios {
   (folders, note) =
     each(("truth/ subs/alice/.", ""), ("truth subs/alice/", "tied to the base. ".repeat(100)))
-  legs = "leg,from,to,drift_ugal,tare_ugal\n1,BASE,R1C2,2,0\n2,R1C2,R1C3,3,100\n3,R1C3,BASE,1,0\n"
   expected = """
     station  gravity     answer   error
     BASE           0      0.000   0.000
@@ -1122,12 +1124,48 @@ test "an answer may be named with a slash or a dot, and be many times the truth'
 
     """
   with_tool(() => {
-    write_solution("truth", three_stations, legs)
+    write_solution("truth", three_stations, three_legs)
     write_solution(
       "subs/alice",
       "station,gravity_ugal,notes\nBASE,0,{note}\nR1C2,-2997,\nR1C3,-1504,\n",
-      legs.replace("3,100", "3,94").replace("BASE,1,0", "BASE,4,0"),
+      three_legs.replace("3,100", "3,94").replace("BASE,1,0", "BASE,4,0"),
     )
     expect run_command("score {folders}") == CommandResult { stdout: expected }
+  })
+}
+
+test "padded headings are accepted, with empty rows below them" with scenarios {
+  stations = "      ,   gravity_ugal\t,\t station  \n,,\nsea level,1000,BASE\n,,\n,-2006,R1C2\n"
+    + ", ,\n,-492,R1C3\n"
+  legs = " \t leg,from  , to,drift_ugal   ,\ttare_ugal\t\n,,,,\n3,R1C3,BASE,1,0\n,,,,\n"
+    + "2,R1C2,R1C3,5,88\n1,BASE,R1C2,2,9\n"
+  expected = """
+    station  gravity     answer   error
+    BASE           0      0.000   0.000
+    R1C2       -3000  -3006.000  -6.000
+    R1C3       -1500  -1492.000   8.000
+
+    leg  from  to    drift  answer  error  tare  answer    error
+      1  BASE  R1C2      2   2.000  0.000     0   9.000    9.000  spurious
+      2  R1C2  R1C3      3   5.000  2.000   100  88.000  -12.000  found
+      3  R1C3  BASE      1   1.000  0.000     0   0.000    0.000
+
+    error in uGal    rms  largest
+    stations       7.071    8.000
+    drift          1.155    2.000
+    tares          8.660   12.000
+    tares: 1 found, 0 missed, 1 spurious
+
+    """
+  with_tool(() => {
+    write_solution("truth", three_stations, three_legs)
+    write_solution("answer", stations, legs)
+    expect run_command("score truth answer") == CommandResult { stdout: expected }
+
+    write_file("answer/stations.csv", "    station,gravity_ugal    \n,\nBASE,0\n,\nR1C2,\nR1C3,0\n")
+    expect run_command("score truth answer") == refusal(
+      1,
+      "answer/stations.csv: gravity_ugal    : is empty, but must be a number, on line 5",
+    )
   })
 }

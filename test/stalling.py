@@ -6,6 +6,7 @@ import resource
 import shutil
 import subprocess
 import sys
+from itertools import product
 from pathlib import Path
 
 MANY = 100_000
@@ -64,9 +65,49 @@ def check_padded_headings(file, filled_row, extra):
         assert score_quickly(case, file, lines) == (1, "", refusal), case
 
 
+def quoted(cell):
+    return '"' + cell.replace('"', '""') + '"'
+
+
+def long_lines(line):
+    """Yields each way to make a line long: a run of one thing, at either end of one cell."""
+    cells = line.split(",")
+    runs = [piece * MANY for piece in [" ", " \t", "\f", "x", "0", "é", ",", '"', "\n"]]
+    for (column, cell), run in product(enumerate(cells), runs):
+        for long_cell in run + cell, cell + run:
+            written = quoted(long_cell) if run[0] in ',"\n' else long_cell
+            yield f"{long_cell[:3]!r}...{long_cell[-3:]!r}", ",".join(
+                [*cells[:column], written, *cells[column + 1:]])
+
+
+def check_long_and_many(file, filled_row):
+    """Work that's done again for each row shows when one thing is long and the rows are many."""
+    header, first, *rows = [line + "," for line in true_lines(file)]
+    empty = ["," * header.count(",")] * (MANY // 2)
+    filled = [filled_row.format(number) + "," for number in range(10, MANY // 2)]
+    rest = rows + empty + filled
+    cases = [(f"the heading {case}", [line, first, *rest]) for case, line in long_lines(header)]
+    cases += [(f"the cell {case}", [header, line, *rest]) for case, line in long_lines(first)]
+
+    # A wide header makes each row wide too, unless the line is blank.
+    for case, headings in [
+        ("blank", [" "] * MANY),
+        ("different", [f"note {number}" for number in range(MANY)]),
+        ("repeated", header.split(",")[:1] * MANY),
+    ]:
+        wide_rows = ["," * MANY + row for row in [first, *rows]]
+        lines = [",".join([*headings, header]), *[""] * MANY, *wide_rows]
+        cases.append((f"{case} headings", lines))
+
+    for case, lines in cases:
+        assert score_quickly(case, file, lines)[0] in (0, 1), case
+
+
 gravsim("generate s --seed 7 --size 3x1")
 perfect = gravsim("score s/truth s/truth")
 assert perfect[0] == 0
 
 check_padded_headings("stations.csv", "S{},1", "station S10")
 check_padded_headings("legs.csv", "{},A,B,1,0", "leg 10")
+check_long_and_many("stations.csv", "S{},1")
+check_long_and_many("legs.csv", "{},A,B,1,0")

@@ -114,3 +114,14 @@ test "a damaged file is read or refused, and never panics" (position: u16, new_b
   if new_byte is some(byte) { bytes[index] = byte } else { bytes.truncate(index) }
   expect not leg_problem(bytes).is_empty()
 }
+
+test "a message gives a heading as it's written, and counts all the lines of the header" {
+  expect station_problem("\n\"two\nlines\", station,  gravity_ugal \n\n,,\n,BASE,x\n")
+    == "  gravity_ugal : must be a number, on line 6"
+  expect station_problem("station,{" ".repeat(1000)}gravity_ugal\nBASE,\n")
+    == "{" ".repeat(200)}...: is empty, but must be a number, on line 2"
+  expect station_problem("    station,    gravity\n,\nBASE,0\n")
+    == "gravity_ugal: there's no column with this name (no field matches '    gravity'), on line 2"
+  expect station_problem("\n\"two\nlines\", station,gravity_ugal\n,BASE,0\n,A,\"1\n")
+    == "a quote isn't closed, on line 5"
+}
