@@ -32,6 +32,7 @@
 15. Making a survey never replaces a folder of mine, or changes who may use it.
 16. Nothing that an answer's folder holds makes `score` wait, follow a symbolic link, or read a file
     beyond the size limit.
+17. No answer takes time out of proportion to the size of its files and the truth's.
 
 ## Other rules
 - A loop plan is how many stations a loop covers, the pattern in which they're visited, and how many
@@ -75,7 +76,8 @@
 - An answer is refused if it repeats, leaves out or adds a station or a leg, or gives a leg other
   ends than the survey's.
 - An answer's files are strict CSV, in UTF-8 or any other encoding that extends ASCII. Each column
-  that's scored has to be there just once. The others may share a name.
+  that's scored has to be there just once, and one that's there twice is reported before any row.
+  The others may share a name. A heading may have any amount of padding.
 - A row below the header is skipped if all of its scored cells are empty or only spaces, in either
   file of either folder. A tab counts as a space, as it does around any cell. Line numbers in
   messages still count the row.

@@ -279,6 +279,8 @@ Only tested:
   score, and that an empty row is never read as a station or a leg.
 - That an answer's folder is refused if it's a link, however it's spelled, that a file of exactly
   the size limit is scored, and that each refusal is one line with its reason.
+- That the time to read a file is in proportion to its size. test/stalling.py times some 350 files
+  that have a very long heading or cell above many rows, or very many columns.
 - That a seed gives byte-identical files. test/run.sh pins those of twelve plans, which cover the
   default, every pattern, the widest grid, the finest spacing, field days and placed tares.
 - That each option reaches the survey, which plans are refused, the timetable, and the order of the

@@ -56,19 +56,36 @@ fn for_each_row<Row: csv.Csv + Owned>(file: [u8], handle: fn(Row, Int) fails Mal
     fail Malformed { message: "it's UTF-16, and has to be saved as UTF-8" }
   }
 
-  var reader = csv.named_line_reader_with(csv.Options {
-    header_rules: csv.HeaderRules { duplicate_names: :first },
-    max_row_bytes: system.no_limit,
-  })
-
-  columns = csv.column_names<Row>()
   text = file.utf8_lossy()
-  for line in text.lines() {
+  lines = text.lines()
+  var reader = new_reader(), header_lines = 0
+  while reader.names.is_empty() and header_lines < lines.size {
+    if reader.add_line(lines[header_lines]) is :invalid(kind) {
+      fail not_csv(kind, reader.error_line())
+    }
+
+    header_lines += 1
+  }
+
+  names = csv.column_names<Row>()
+  for name in names {
+    if reader.names.count(heading => heading.trim() == name) > 1 {
+      fail Malformed { message: "two columns are named {name}" }
+    }
+  }
+
+  // If a column is missing, the first row is decoded even if it's empty, and that says what's wrong
+  // with the header as it's written.
+  columns = names.filter_map(name => find_column(reader.names, name))
+  has_all_columns = columns.size == names.size
+  if has_all_columns { restart_with_bare_header(edit reader, columns, header_lines) }
+
+  for line in lines[header_lines..] {
     match reader.add_line(line) {
-      :row if columns.all(name => is_empty_cell(reader, name)) => {}
+      :row if has_all_columns and columns.all(column => column.is_empty_in(reader.row)) => {}
       :row => {
         row = reader.decode<Row>(csv.RecordOptions { trim_cells: true }) catch e {
-          fail Malformed { message: "{e}" }
+          fail bad_row(e, columns)
         }
 
         handle(row, reader.line)
@@ -79,20 +96,49 @@ fn for_each_row<Row: csv.Csv + Owned>(file: [u8], handle: fn(Row, Int) fails Mal
   }
 
   if reader.end() is :invalid(kind) { fail not_csv(kind, reader.error_line()) }
-  for name in columns {
-    if reader.names.count(heading => heading.trim() == name) > 1 {
-      fail Malformed { message: "two columns are named {name}" }
-    }
-  }
+}
+
+fn new_reader() -> csv.LineReader {
+  csv.named_line_reader_with(csv.Options {
+    header_rules: csv.HeaderRules { duplicate_names: :first },
+    max_row_bytes: system.no_limit,
+  })
 }
 
 // What `trim_cells` takes off each cell and each heading.
 const padding = ascii_set(" \t")
 
-// A column that's missing isn't empty, so that decoding the row says what's wrong with the header.
-fn is_empty_cell(reader: csv.LineReader, name: Str) -> Bool {
-  reader.names.find_where(heading => heading.trim_chars(padding) == name) is some(column)
-    and reader.row[column].trim_chars(padding).is_empty()
+// A column that's scored. Its heading is its name with any padding.
+data Column { name: Text, heading: Text, position: Size }
+
+fn find_column(headings: [Text], name: Str) -> Column? {
+  position = try headings.find_where(heading => heading.trim_chars(padding) == name)
+  Column { name, heading: headings[position], position }
+}
+
+fn Column.is_empty_in(self, row: [Text]) -> Bool { row[@position].trim_chars(padding).is_empty() }
+
+// `decode` goes over every heading again for each row, so the rows are read under a header that has
+// only the scored columns' names. It ends on the same line as the file's, to keep the line numbers.
+fn restart_with_bare_header(edit reader: csv.LineReader, columns: [Column], header_lines: Int) {
+  var header = ""
+  for position in 0..reader.names.size {
+    if position > 0 { header.push(',') }
+    if columns.first_where(column => column.position == position) is some(scored) {
+      header.add(scored.name)
+    }
+  }
+
+  reader = new_reader()
+  for _ in 1..header_lines { _ = reader.add_line("") }
+  _ = reader.add_line(header)
+}
+
+// The message gives the column's heading as the file has it.
+fn bad_row(error: csv.RecordError, columns: [Column]) -> Malformed {
+  heading = columns.first_where(column => column.name == error.column)?.heading else error.column
+  as_written = csv.RecordError { ..error, column: heading }
+  Malformed { message: "{as_written}" }
 }
 
 fn not_csv(kind: csv.ErrorKind, line: Int) -> Malformed {

@@ -85,9 +85,8 @@ test "a column that's needed can't be given twice" {
   expect station_problem("station,gravity_ugal,gravity_ugal\nBASE,0,0\nA,1,2\n")
     == "two columns are named gravity_ugal"
   twice = each("leg", "from", "to", "drift_ugal", "tare_ugal")
-  expect leg_problem("{leg_header.trim()},{twice}\n1,A,B,0,0,1\n")
+  expect leg_problem("{leg_header.trim()},{each("", " ")}{twice}\n1,A,B,0,{each("0", "")},1\n")
     == "two columns are named {twice}"
-  expect leg_problem("{leg_header.trim()}, {twice}\n1,A,B,0,0,1\n").contains("appears twice")
 }
 
 test "a byte that isn't UTF-8 is never dropped from a value or a name" {
