@@ -1169,3 +1169,23 @@ test "padded headings are accepted, with empty rows below them" with scenarios {
     )
   })
 }
+
+const hundred_characters = "N" + "1234567890".repeat(10).first_bytes(99)
+
+test "a refusal cuts a station's name after 100 characters" with scenarios {
+  (name, shown) = each(
+    (hundred_characters, hundred_characters),
+    ("{hundred_characters}Z", "{hundred_characters}..."),
+    ("A{"é".repeat(200)}", "A{"é".repeat(99)}..."),
+  )
+  with_tool(() => {
+    write_solution("truth", three_stations, three_legs)
+    write_solution("extra", "{three_stations}{name},1\n", three_legs)
+    write_solution("twice", "{three_stations}{name},1\n{name},1\n", three_legs)
+    expect run_command("score truth extra")
+      == refusal(1, "the answer has station {shown}, which isn't in the survey")
+    expect run_command("score extra truth") == refusal(1, "the answer leaves out station {shown}")
+    expect run_command(each("score truth twice", "score twice truth"))
+      == refusal(1, "twice/stations.csv: station {shown} is listed twice, on line 6")
+  })
+}

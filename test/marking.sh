@@ -83,3 +83,10 @@ for files in "stations.csv legs.csv" "legs.csv stations.csv"; do
   truncate -s 100000001 answer/$2
   expect_refusal "truth answer" "answer/$2: it's too large; the most allowed is 100,000,000 bytes"
 done
+
+# A name of 90,000,000 letters is tiny in an archive too.
+copy_without answer stations.csv
+{ cat survey/truth/stations.csv; head -c 90000000 /dev/zero | tr '\0' x; echo ,1; } \
+  > answer/stations.csv
+expect_refusal "survey/truth answer" \
+  "the answer has station $(printf %100s | tr ' ' x)..., which isn't in the survey"
