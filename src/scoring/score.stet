@@ -28,6 +28,8 @@ pub type Mismatch =
   | wrong_ends(number: Int, from: Text, to: Text)
 
 pub fn Mismatch.message(self) -> Text {
+  claim result.size <= 900
+
   match self {
     :missing_station(name) => "the answer leaves out station {name}"
     :unknown_station(name) => "the answer has station {name}, which isn't in the survey"
