@@ -33,6 +33,8 @@
 16. Nothing that an answer's folder holds makes `score` wait, follow a symbolic link, or read a file
     beyond the size limit.
 17. No answer takes time out of proportion to the size of its files and the truth's.
+18. Whatever an answer holds, its refusal is one line of at most 2,000 bytes, apart from the paths
+    that I gave.
 
 ## Other rules
 - A loop plan is how many stations a loop covers, the pattern in which they're visited, and how many
@@ -86,4 +88,6 @@
   capitals are refused too. Each message says why.
 - `score` reports only the first thing that it refuses. It looks at whether ANSWER is a link, then
   at the truth's files, and then at the answer's, with stations.csv before legs.csv.
+- Rule 18 outranks giving 100 characters of a name. If a leg's true ends are so full of characters
+  that have to be escaped that the line would pass 2,000 bytes, each is cut to 80.
 - The base is left out of the stations' RMS error, since its error is always 0.

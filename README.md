@@ -201,6 +201,10 @@ An answer may come from a student's archive, so `score` refuses these:
 A copy of the truth, a hard link or a link higher up the path isn't noticed. So unpack each answer
 apart from the truth.
 
+A refusal is one line of at most 2,000 bytes, apart from the paths that you gave. It cuts a station's
+name of more than 100 characters (Unicode code points, without the padding) to its first 100 and
+`...`. Stations are still matched by their whole names, and the report prints them whole.
+
 The exit code is 0 whatever the score, 1 if a file can't be read, written or scored, and 2 for bad
 options.
 
@@ -242,6 +246,7 @@ readings.csv, which `--tare` goes by, is only tested.
 Proved of scoring, once the files have been read and their values rounded to 0.001 µGal. Reading,
 rounding and printing are only tested.
 - An answer is refused exactly when its stations, its legs or their ends aren't the truth's.
+- The reason for such a refusal is at most 900 bytes before it's escaped, however long the names.
 - Each station and each leg has one row, in the truth's order, with its own name, true values and
   answered values. An error is the answer less the truth.
 - All the errors are zero exactly when the answer's values are the truth's, with stations taken
@@ -279,6 +284,7 @@ Only tested:
   score, and that an empty row is never read as a station or a leg.
 - That an answer's folder is refused if it's a link, however it's spelled, that a file of exactly
   the size limit is scored, and that each refusal is one line with its reason.
+- Where a refusal cuts a name, and that its line is at most 2,000 bytes.
 - That the time to read a file is in proportion to its size. test/stalling.py times some 350 files
   that have a very long heading or cell above many rows, or very many columns.
 - That a seed gives byte-identical files. test/run.sh pins those of twelve plans, which cover the

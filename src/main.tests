@@ -1303,3 +1303,21 @@ test "a refusal that gives two names is one short line" (first: Filler, second: 
     expect_no_flood(result)
   })
 }
+
+test "a leg's ends are cut to 80 characters only if the line would pass 2,000 bytes"
+    with scenarios {
+  (mark, printed) = ("\u{202e}", `\xe2\x80\xae`)
+  (to, from_shown, to_shown) = each(
+    ("{mark.repeat(62)}12345678", printed.repeat(100), "{printed.repeat(62)}12345678"),
+    ("{mark.repeat(62)}123456789", "{printed.repeat(80)}...", "{printed.repeat(62)}123456789"),
+    (mark.repeat(100), "{printed.repeat(80)}...", "{printed.repeat(80)}..."),
+  )
+  with_tool(() => {
+    legs = three_legs.replace("1,BASE,R1C2", "1,{mark.repeat(100)},{to}")
+    write_solution("truth", three_stations, legs)
+    write_solution("answer", three_stations, three_legs)
+    result = run_command("score truth answer")
+    expect result == refusal(1, "the answer's leg 1 should go from {from_shown} to {to_shown}")
+    expect_no_flood(result)
+  })
+}

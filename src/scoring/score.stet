@@ -1,7 +1,7 @@
 // Compares a reducer's answer with the truth.
 pub module
 
-import ./solution { Microgals, Solution, Value, base }
+import ./solution { Microgals, NameLength, Solution, Value, base, max_name_characters, short_name }
 
 pub data Comparison { truth: Microgals, answer: Microgals }
 
@@ -27,15 +27,17 @@ pub type Mismatch =
   | unknown_leg(Int)
   | wrong_ends(number: Int, from: Text, to: Text)
 
-pub fn Mismatch.message(self) -> Text {
+pub fn Mismatch.message(self, length: NameLength = max_name_characters) -> Text {
   claim result.size <= 900
 
   match self {
-    :missing_station(name) => "the answer leaves out station {name}"
-    :unknown_station(name) => "the answer has station {name}, which isn't in the survey"
+    :missing_station(name) => "the answer leaves out station {short_name(name, length)}"
+    :unknown_station(name) =>
+      "the answer has station {short_name(name, length)}, which isn't in the survey"
     :missing_leg(number) => "the answer leaves out leg {number}"
     :unknown_leg(number) => "the answer has leg {number}, which isn't in the survey"
-    :wrong_ends(number, from, to) => "the answer's leg {number} should go from {from} to {to}"
+    :wrong_ends(number, from, to) => "the answer's leg {number} should go "
+      + "from {short_name(from, length)} to {short_name(to, length)}"
   }
 }
 

@@ -22,6 +22,26 @@ pub data Solution { stations: Stations, legs: Legs }
 // What's wrong with a file.
 pub data Malformed { message: Text }
 
+// How much of a station's name a refusal gives, in Unicode code points.
+pub const max_name_characters = 100
+pub type NameLength = Int where 0 <= it <= max_name_characters
+
+// A station's name as a refusal gives it.
+pub fn short_name(name: Str, max_characters: NameLength = max_name_characters) -> Text {
+  claim result.size <= 4 * max_characters + 3
+
+  var kept = "", count = 0
+  for character in name.chars {
+    invariant count <= max_characters and kept.size <= 4 * count
+
+    if count == max_characters { return "{kept}..." }
+    kept.push_char(character)
+    count += 1
+  }
+
+  kept
+}
+
 data StationRow { station: Text, gravity_ugal: F64 }
 data LegRow { leg: Int, from: Text, to: Text, drift_ugal: F64, tare_ugal: F64 }
 
@@ -31,7 +51,10 @@ LegRow is csv.Csv
 pub fn read_stations(file: [u8]) -> Stations fails Malformed {
   var stations = Map<Text, Value>()
   for_each_row<StationRow>(file, (row, line) => {
-    if stations.has(row.station) { fail on_line(line, "station {row.station} is listed twice") }
+    if stations.has(row.station) {
+      fail on_line(line, "station {short_name(row.station)} is listed twice")
+    }
+
     stations[row.station] = value(row.gravity_ugal, line)
   })
 
