@@ -1,8 +1,10 @@
 # Notes
 
 ## Open questions
-- Is 100,000,000 bytes low enough as the least limit on an answer's file? One of that size is read
-  as usual, and if it's all commas, `score` takes 2.7 GB of memory to refuse it.
+- Should the report stop lining up its columns for a very long name? It pads every row to the
+  longest, so a hand-made truth of 90 KB, with one name of 10,000 letters among 10,000 stations,
+  gives a report of 100 MB. That's an exception to rule 17, which no answer can bring about, and
+  which no truth from `generate` has.
 
 ## Rules that must always hold
 1. Every reading, in whole microgals, is exactly its station's signal plus the tide, the drift and

@@ -196,7 +196,7 @@ An answer may come from a student's archive, so `score` refuses these:
   device, a folder or a symbolic link, even one that stays inside the folder.
 - An answer's file that's larger than both 100,000,000 bytes and 20 times the truth's file of the
   same name. It isn't read in. The truth has no such limit. A file within the limit can still take
-  much memory: 100,000,000 commas take 2.7 GB.
+  much memory: 100,000,000 commas take 2.7 GB, or 2.8 GB after the scored headings.
 
 A copy of the truth, a hard link or a link higher up the path isn't noticed. So unpack each answer
 apart from the truth.
