@@ -164,8 +164,9 @@ every leg but a night, the meter is carried. Gravity is in microgals, and times 
 | truth/options.txt | The options that make this survey again |
 
 - The **signal** is GRS 80 normal gravity, a free-air gradient of 308.6 µGal/m, a Bouguer slab of
-  2670 kg/m³ and five buried spheres. It needs no terrain correction. The spheres may overlap. Their
-  contrasts then add, even to a density that no rock has.
+  2670 kg/m³ and five buried spheres. So readings are near 980,000,000 µGal, and a student can carry
+  on to a Bouguer anomaly, with no terrain correction. The spheres may overlap. Their contrasts then
+  add, even to a density that no rock has.
 - The **tide** is Longman's (1959), with a gravimetric factor of 1.16. Subtract it from a reading.
 - The **drift** is a steady 10 to 40 µGal a working hour, up or down, plus a slow wander.
 - A **tare** is a lasting jump of 20 to 200 µGal, up or down, or of up to 2000 if it's placed.
@@ -203,7 +204,9 @@ apart from the truth.
 
 A refusal is one line of at most 2,000 bytes, apart from the paths that you gave. It cuts a station's
 name of more than 100 characters (Unicode code points, without the padding) to its first 100 and
-`...`. Stations are still matched by their whole names, and the report prints them whole.
+`...`. Stations are still matched by their whole names, and the report prints them whole. It also
+lines up its columns, so a hand-made truth with a very long name makes a large report. One name of
+10,000 letters among 10,000 stations gives 100 MB. No answer can cause that.
 
 The exit code is 0 whatever the score, 1 if a file can't be read, written or scored, and 2 for bad
 options.
@@ -211,8 +214,9 @@ options.
 A default survey of a million stations (`--size 1000x1000 --spacing 10`) takes about 10 seconds and
 0.9 GB of memory to generate, and fills 1.4 GB of disk. Scoring it takes about 10 seconds and 2 GB.
 Circuits have about a third of the legs, and take about 4 seconds and under 1 GB for either. A survey
-has to end before 2100, so a million stations at the default spacing need a larger `--loop`, such as
-50. The nights count too, so there's room for about 27,000 field days.
+has to end before 2100, which is as far as the tide has been checked, and a longer one is refused. So
+a million stations at the default spacing need a larger `--loop`, such as 50. The nights count too,
+so there's room for about 27,000 field days.
 
 ## What's proved, and what's tested
 
