@@ -322,6 +322,21 @@ test "a bad plan is refused, and nothing is written" with scenarios {
   })
 }
 
+test "a profile of exactly 1000 km is made, and a longer one is refused" with scenarios {
+  options = "--seed 7 --size 3x1 --pattern circuit"
+  summary = """
+    12 readings at 3 stations, over 46.8 hours from 2025-09-22
+    0 tares on 3 legs
+    standard deviation in uGal: signal 23633, tide 7, drift 534, tares 0
+
+    """
+  with_tool(() => {
+    expect run_command("generate s {options} --spacing 500000.001")
+      == refusal(2, "the grid is over 1000 km along a side, which is too much for a flat map")
+    expect run_command("generate s {options} --spacing 500000") == CommandResult { stdout: summary }
+  })
+}
+
 // The deviations were checked against Python's statistics.pstdev of truth/parts.csv.
 test "generate sums up the survey" with scenarios {
   step_summary = """
@@ -477,6 +492,43 @@ test "a placed tare is counted and scored like any other" with scenarios {
   })
 }
 
+test "in a ladder, a tare can be placed on the way back" with scenarios {
+  options = "--seed 7 --size 4x1 --pattern ladder --tare-chance 0 --tare 13:-60"
+  summary = """
+    21 readings at 4 stations, over 0.6 hours from 2025-09-22
+    1 tare on 6 legs
+    standard deviation in uGal: signal 1403, tide 5, drift 5, tares 30
+
+    """
+  scored = """
+    station  gravity     answer  error
+    BASE           0      0.000  0.000
+    R1C2       -3054  -3054.000  0.000
+    R1C3       -2521  -2521.000  0.000
+    R1C4          52     52.000  0.000
+
+    leg  from  to    drift  answer  error  tare   answer  error
+      1  BASE  R1C2      2   2.000  0.000     0    0.000  0.000
+      2  R1C2  R1C3      3   3.000  0.000     0    0.000  0.000
+      3  R1C3  R1C4      2   2.000  0.000     0    0.000  0.000
+      4  R1C4  R1C3      2   2.000  0.000   -60  -60.000  0.000  found
+      5  R1C3  R1C2      2   2.000  0.000     0    0.000  0.000
+      6  R1C2  BASE      3   3.000  0.000     0    0.000  0.000
+
+    error in uGal    rms  largest
+    stations       0.000    0.000
+    drift          0.000    0.000
+    tares          0.000    0.000
+    tares: 1 found, 0 missed, 0 spurious
+
+    """
+  with_tool(() => {
+    expect run_command("generate s {options}") == CommandResult { stdout: summary }
+    expect run_command("score s/truth s/truth") == CommandResult { stdout: scored }
+    expect_consistent_files("s")
+  })
+}
+
 test "placed tares replace chance's on their own legs, and leave the others" with scenarios {
   options = "--seed 3 --size 2x2 --pattern circuit --readings 1"
     + " --tare-chance 1 --tare 5:-2000 --tare 2:20"
@@ -560,6 +612,10 @@ test "a tare that can't be placed is refused, and nothing is written" with scena
     ("--size 3x1 --tare 13:80 --tare 13:-50", "13: that reading is named twice"),
     ("--tare 1:80", "1: it opens the survey, so the meter hasn't been carried yet"),
     ("--tare 11:80", "11: it isn't the first of its occupation, so the meter isn't being carried"),
+    (
+      "--size 3x1 --tare 11:80",
+      "11: it isn't the first of its occupation, so the meter isn't being carried",
+    ),
     ("--day-hours 8 --tare 175:80", "175: it follows a night, when the meter isn't carried"),
   )
   with_tool(() => {
@@ -929,6 +985,37 @@ test "a truth with an empty name is refused, with the reason" with scenarios {
   with_tool(() => {
     write_solution("truth", three_stations.replace(from, to), one_tare.replace(from, to))
     expect run_command("score truth truth") == refusal(1, message)
+  })
+}
+
+test "an empty name is reported after the truth's other faults, and before the answer's"
+    with scenarios {
+  nameless = "{three_stations},980479000\n"
+  with_tool(() => {
+    write_solution("plain", three_stations, three_legs)
+    write_solution("nameless", nameless, three_legs)
+    expect run_command("score nameless {each("plain", "absent")}")
+      == refusal(1, "nameless/stations.csv: a station's name is empty")
+
+    write_solution("twice", nameless, "{three_legs}3,R1C3,,1,0\n")
+    expect run_command("score twice plain")
+      == refusal(1, "twice/legs.csv: leg 3 is listed twice, on line 5")
+
+    // In an answer, it's just a name that the truth doesn't have.
+    expect run_command("score plain nameless")
+      == refusal(1, "the answer has station , which isn't in the survey")
+  })
+}
+
+fn as_windows_saves(file: Str) -> Text { "\u{feff}{file.replace("\n", "\r\n")}" }
+
+test "a leg that's given backwards is refused, in files as Windows saves them" with scenarios {
+  backwards = three_legs.replace("2,R1C2,R1C3", "2,R1C3,R1C2")
+  with_tool(() => {
+    write_solution("truth", three_stations, three_legs)
+    write_solution("answer", as_windows_saves(three_stations), as_windows_saves(backwards))
+    expect run_command("score truth answer")
+      == refusal(1, "the answer's leg 2 should go from R1C2 to R1C3")
   })
 }
 

@@ -81,12 +81,29 @@ test "a header without the scored columns is refused, and doesn't make the rows 
     .starts_with("gravity_ugal: there's no column with this name")
 }
 
+test "a missing column is reported on the first row's line, unless there's no such row" {
+  expect station_problem("station\n\n\nBASE\n")
+    == "gravity_ugal: there's no column with this name, on line 4"
+  expect station_problem("station\n\n") == "BASE and another station are needed"
+  expect station_problem("station\nBASE,0\n")
+    == "a row has a different number of cells than the header, on line 2"
+  expect station_problem("station\n\"BASE\n") == "a quote isn't closed, on line 2"
+}
+
 test "a column that's needed can't be given twice" {
   expect station_problem("station,gravity_ugal,gravity_ugal\nBASE,0,0\nA,1,2\n")
     == "two columns are named gravity_ugal"
   twice = each("leg", "from", "to", "drift_ugal", "tare_ugal")
   expect leg_problem("{leg_header.trim()},{each("", " ")}{twice}\n1,A,B,0,{each("0", "")},1\n")
     == "two columns are named {twice}"
+}
+
+test "a heading with a line break or a form feed isn't a scored column, but does repeat one" {
+  odd = "\"station{each("\n", "\r", "\u{c}")}\""
+  expect station_problem("{odd},gravity_ugal\nBASE,0\nA,1\n")
+    .starts_with("station: there's no column with this name")
+  expect station_problem("station,gravity_ugal,{odd}\nBASE,0,\nA,1,\n")
+    == "two columns are named station"
 }
 
 test "a byte that isn't UTF-8 is never dropped from a value or a name" {
