@@ -43,12 +43,12 @@ fn write_readings<E>(plan: Plan, survey: Survey, add: fn([u8]) fails E) {
   add("reading,occupation,time,station,east_m,north_m,elevation_m,latitude,longitude,gravity_ugal")
   add(if has_days { ",day\n" } else { "\n" })
   var number = 0
-  for index, visit in survey.occupations {
-    station = survey.stations[visit.station]
+  for index, occupation in survey.occupations {
+    station = survey.stations[occupation.station]
     on_grid = "{station.east},{station.north},{station.elevation}"
     on_globe = "{station.latitude.to_fixed(7)},{station.longitude.to_fixed(7)}"
-    day = if has_days { ",{visit.day}" } else { "" }
-    for reading in visit.readings {
+    day = if has_days { ",{occupation.day}" } else { "" }
+    for reading in occupation.readings {
       number += 1
       when = "{number},{index + 1},{time.format(reading.at)}"
       add("{when},{station.name},{on_grid},{on_globe},{reading.value}{day}\n")
@@ -75,8 +75,8 @@ fn write_legs<E>(survey: Survey, add: fn([u8]) fails E) {
 fn write_parts<E>(survey: Survey, add: fn([u8]) fails E) {
   add("reading,signal_ugal,tide_ugal,drift_ugal,tares_ugal\n")
   var number = 0
-  for visit in survey.occupations {
-    for reading in visit.readings {
+  for occupation in survey.occupations {
+    for reading in occupation.readings {
       number += 1
       add("{number},{reading.signal},{reading.tide},{reading.drift},{reading.tares}\n")
     }

@@ -75,9 +75,9 @@ test "the files hold the survey that was made, row for row" (small: SmallPlan) {
   made = Dataset.new(small.plan())
   (readings, parts) = (made.rows<ReadingRow>(:readings), made.rows<PartsRow>(:parts))
   var next = 0
-  for index, visit in made.survey.occupations {
-    station = made.survey.stations[visit.station]
-    for reading in visit.readings {
+  for index, occupation in made.survey.occupations {
+    station = made.survey.stations[occupation.station]
+    for reading in occupation.readings {
       row = readings[next]
       expect row.occupation == index + 1 and row.station == station.name
       expect row.at() == reading.at and row.gravity_ugal == reading.value

@@ -8,9 +8,14 @@ data Row { occupation: Size, station: Size, day: Count, reading: Reading }
 
 fn sheet(made: Survey) -> List<Row> {
   var rows = List<Row>()
-  for occupation, visit in made.occupations {
-    for reading in visit.readings {
-      rows.push(Row { occupation, station: visit.station, day: visit.day, reading })
+  for index, occupation in made.occupations {
+    for reading in occupation.readings {
+      rows.push(Row {
+        occupation: index,
+        station: occupation.station,
+        day: occupation.day,
+        reading,
+      })
     }
   }
 

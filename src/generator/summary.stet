@@ -24,8 +24,8 @@ fn Parts.map(self, f: fn(F64) -> F64) -> Parts {
 
 fn mean(survey: Survey, f: fn(Parts) -> Parts) -> Parts {
   var total = Parts {}, count = 0
-  for visit in survey.occupations {
-    for reading in visit.readings {
+  for occupation in survey.occupations {
+    for reading in occupation.readings {
       total += f(Parts.of(reading))
       count += 1
     }
@@ -41,14 +41,14 @@ fn standard_deviation(survey: Survey) -> Parts {
 
 fn describe_days(survey: Survey) -> Text {
   lengths = survey.occupations
-    .chunks_by(visit => visit.day)
+    .chunks_by(occupation => occupation.day)
     .map(day => day[day.size - 1].end() - day[0].readings[0].at)
   longest = days.hours_rounded_up(lengths.max() else panic("a survey has a day"))
   "{lengths.size.with_noun("field day")}, the longest {longest} hours\n"
 }
 
 pub fn describe(plan: Plan, survey: Survey) -> Text {
-  readings = survey.occupations.sum(visit => visit.readings.size).with_commas()
+  readings = survey.occupations.sum(occupation => occupation.readings.size).with_commas()
   stations = survey.stations.size.with_commas()
   tares = survey.leg_tares.count(tare => tare != 0).with_noun("tare", "tares")
   first = survey.occupations[0].readings[0]

@@ -49,30 +49,32 @@ pub type Survey {
   pub readonly drift: Drift,
 }
   claim @leg_tares.size + 1 == @occupations.size
-  claim every visit in @occupations { visit.station < @stations.size and visit.readings.size > 0 }
+  claim every occupation in @occupations {
+    occupation.station < @stations.size and occupation.readings.size > 0
+  }
   // A reading is exactly the sum of its parts.
-  claim every visit in @occupations {
-    every reading in visit.readings {
+  claim every occupation in @occupations {
+    every reading in occupation.readings {
       reading.value == reading.signal + reading.tide + reading.drift + reading.tares
-        and reading.signal == @stations[visit.station].signal
+        and reading.signal == @stations[occupation.station].signal
     }
   }
   // A reading has the earth tide of its own place and time.
-  claim every visit in @occupations {
-    every reading in visit.readings {
-      reading.tide == tide_at(@stations[visit.station], reading.at)
+  claim every occupation in @occupations {
+    every reading in occupation.readings {
+      reading.tide == tide_at(@stations[occupation.station], reading.at)
     }
   }
   // All the readings lie on one drift curve, which starts at the first of them.
-  claim every visit in @occupations {
-    every reading in visit.readings {
+  claim every occupation in @occupations {
+    every reading in occupation.readings {
       reading.drift
-        == @drift.after(drift_time(reading.at - @occupations[0].readings[0].at, visit.rested))
+        == @drift.after(drift_time(reading.at - @occupations[0].readings[0].at, occupation.rested))
     }
   }
   // A reading has the tares of the legs before its occupation, and no others.
-  claim every index, visit in @occupations {
-    every reading in visit.readings { reading.tares == @leg_tares[..index].sum() }
+  claim every index, occupation in @occupations {
+    every reading in occupation.readings { reading.tares == @leg_tares[..index].sum() }
   }
   // A carried leg goes from one station to a different one. A night is at the base, with no tare.
   claim every leg in 0..@leg_tares.size {
@@ -103,10 +105,10 @@ spec fn keep_loop_whole(plan: Plan, a: Occupation, b: Occupation) -> Bool {
 }
 
 spec fn follows(occupations: [Occupation], visits: [Visit], per_occupation: Count) -> Bool {
-  occupations.size == visits.size and every index, visit in occupations {
-    visit.day == visits[index].day
-      and visit.readings.size == per_occupation
-      and every number, reading in visit.readings {
+  occupations.size == visits.size and every index, occupation in occupations {
+    occupation.day == visits[index].day
+      and occupation.readings.size == per_occupation
+      and every number, reading in occupation.readings {
         reading.at == visits[index].arrival + timetable.reading_interval * number
       }
   }
@@ -137,13 +139,13 @@ pub fn Survey.new(plan: Plan) -> Survey {
 
   claim if succeeds {
     every station in 0..result.stations.size {
-      any visit in result.occupations { visit.station == station }
+      any occupation in result.occupations { occupation.station == station }
     }
   }
 
   claim if succeeds {
     route.returns_after_each_loop(
-      result.occupations.map(visit => visit.station),
+      result.occupations.map(occupation => occupation.station),
       plan.stations_per_loop,
     )
   }
@@ -153,13 +155,14 @@ pub fn Survey.new(plan: Plan) -> Survey {
   claim if succeeds {
     planned = route.stops(result.stations.size, plan.stations_per_loop, plan.pattern)
     nights = result.occupations[result.occupations.size - 1].day - 1
-    result.occupations.size == planned.size + nights and every index, visit in result.occupations {
-      planned.get(index - (visit.day - 1)) == visit.station
-    }
+    result.occupations.size == planned.size + nights
+      and every index, occupation in result.occupations {
+        planned.get(index - (occupation.day - 1)) == occupation.station
+      }
   }
 
   claim if succeeds and plan.day_hours is none {
-    every visit in result.occupations { visit.day == 1 }
+    every occupation in result.occupations { occupation.day == 1 }
   }
 
   // All the visits to a loop's stations are on one day.
@@ -173,9 +176,9 @@ pub fn Survey.new(plan: Plan) -> Survey {
 
   // Every occupation is over within the plan's hours of its day's morning.
   claim if succeeds and plan.day_hours is some(hours) {
-    every visit in result.occupations {
+    every occupation in result.occupations {
       days.fits_in(
-        visit.end() - days.morning_of(visit.day, result.occupations[0].readings[0].at),
+        occupation.end() - days.morning_of(occupation.day, result.occupations[0].readings[0].at),
         hours,
       )
     }
@@ -237,36 +240,36 @@ pub fn Survey.new(plan: Plan) -> Survey {
   leg_tares = placing.with_placed_tares(plan, visits, by_chance)
 
   var occupations = List<Occupation>(), tares = 0, rested = 0s
-  for index, next in visits {
+  for index, visit in visits {
     invariant occupations.size == index
     invariant if index < visits.size { tares == leg_tares[..index].sum() }
-    invariant every earlier, visit in occupations {
-      every reading in visit.readings { reading.tares == leg_tares[..earlier].sum() }
+    invariant every earlier, occupation in occupations {
+      every reading in occupation.readings { reading.tares == leg_tares[..earlier].sum() }
     }
 
-    invariant every visit in occupations {
-      every reading in visit.readings {
-        reading.tide == tide_at(stations[visit.station], reading.at)
+    invariant every occupation in occupations {
+      every reading in occupation.readings {
+        reading.tide == tide_at(stations[occupation.station], reading.at)
       }
     }
 
     invariant if index > 0 { occupations[0].readings[0].at == start }
-    invariant every visit in occupations {
-      every reading in visit.readings {
-        reading.drift == drift.after(drift_time(reading.at - start, visit.rested))
+    invariant every occupation in occupations {
+      every reading in occupation.readings {
+        reading.drift == drift.after(drift_time(reading.at - start, occupation.rested))
       }
     }
 
-    invariant every earlier, visit in occupations {
-      visit.station == stops[visits[earlier].position]
-        and visit.day == visits[earlier].day
-        and visit.readings.size == plan.readings_per_occupation
-        and visit.readings[0].at == visits[earlier].arrival
-        and visit.end() == visits[earlier].arrival + timetable.occupation_length(plan)
+    invariant every earlier, occupation in occupations {
+      occupation.station == stops[visits[earlier].position]
+        and occupation.day == visits[earlier].day
+        and occupation.readings.size == plan.readings_per_occupation
+        and occupation.readings[0].at == visits[earlier].arrival
+        and occupation.end() == visits[earlier].arrival + timetable.occupation_length(plan)
     }
 
-    invariant every earlier, visit in occupations {
-      every number, reading in visit.readings {
+    invariant every earlier, occupation in occupations {
+      every number, reading in occupation.readings {
         reading.at == visits[earlier].arrival + timetable.reading_interval * number
       }
     }
@@ -277,17 +280,17 @@ pub fn Survey.new(plan: Plan) -> Survey {
       rests_only_at_night(occupations[leg - 1], occupations[leg], start)
     }
 
-    if occupations.last() is some(evening) and evening.day != next.day {
-      rested += next.arrival - evening.end()
+    if occupations.last() is some(evening) and evening.day != visit.day {
+      rested += visit.arrival - evening.end()
     }
 
-    stop = stops[next.position]
+    stop = stops[visit.position]
     readings = List.filled_by(plan.readings_per_occupation, number => {
-      at = next.arrival + timetable.reading_interval * number
+      at = visit.arrival + timetable.reading_interval * number
       read_meter(stations[stop], at, drift.after(drift_time(at - start, rested)), tares)
     })
 
-    occupations.push(Occupation { station: stop, day: next.day, rested, readings })
+    occupations.push(Occupation { station: stop, day: visit.day, rested, readings })
     if index < leg_tares.size { tares += leg_tares[index] }
   }
 
@@ -305,7 +308,7 @@ pub fn Survey.new(plan: Plan) -> Survey {
   }
 
   prove every station in 0..station_count {
-    any visit in occupations { visit.station == station }
+    any occupation in occupations { occupation.station == station }
   } by {
     misses_no_station(stops, visits, occupations, station)
   }
@@ -329,7 +332,7 @@ proof fn misses_no_station(
     occupations[index].station == stops[visits[index].position]
   }
 
-  claim any visit in occupations { visit.station == station }
+  claim any occupation in occupations { occupation.station == station }
 
   prove any index in 0..visits.size { stops[visits[index].position] == station }
   prove any index in 0..visits.size { occupations[index].station == station }
@@ -381,16 +384,16 @@ fn read_meter(station: Station, at: Moment, drift: Int, tares: Int) -> Reading {
 
 // Nothing jumps while the meter stands still: once the tide model and the drift curve are taken
 // off, any two readings of one occupation are the same, whatever parts were booked for them.
-pub proof fn no_tare_during_an_occupation(survey: Survey, visit: Size, first: Size, second: Size) {
-  require visit < survey.occupations.size
-  require first < survey.occupations[visit].readings.size
-  require second < survey.occupations[visit].readings.size
+pub proof fn no_tare_during_an_occupation(survey: Survey, index: Size, first: Size, second: Size) {
+  require index < survey.occupations.size
+  require first < survey.occupations[index].readings.size
+  require second < survey.occupations[index].readings.size
 
-  spec a = survey.occupations[visit].readings[first]
-  spec b = survey.occupations[visit].readings[second]
-  spec station = survey.stations[survey.occupations[visit].station]
+  spec a = survey.occupations[index].readings[first]
+  spec b = survey.occupations[index].readings[second]
+  spec station = survey.stations[survey.occupations[index].station]
   spec start = survey.occupations[0].readings[0].at
-  spec rested = survey.occupations[visit].rested
+  spec rested = survey.occupations[index].rested
   claim a.value - a.tide - a.drift == b.value - b.tide - b.drift
   claim a.value - tide_at(station, a.at) - survey.drift.after(drift_time(a.at - start, rested))
     == b.value - tide_at(station, b.at) - survey.drift.after(drift_time(b.at - start, rested))
@@ -420,7 +423,7 @@ pub proof fn placed_tare_is_there(plan: Plan, tare: PlacedTare) {
 
   spec occupations = Survey.new(plan).occupations
   spec per_occupation = plan.readings_per_occupation
-  claim every visit in occupations { visit.readings.size == per_occupation }
+  claim every occupation in occupations { occupation.readings.size == per_occupation }
   claim any index in 1..occupations.size {
     tare.reading == index * per_occupation + 1
       and occupations[index].readings[0].tares
@@ -453,10 +456,10 @@ pub proof fn placing_changes_nothing_else(plan: Plan, index: Size, number: Size)
   }
 
   claim if index < survey.occupations.size and number < plan.readings_per_occupation {
-    (visit, plain_visit) = (survey.occupations[index], plain.occupations[index])
-    (a, b) = (visit.readings[number], plain_visit.readings[number])
-    visit.station == plain_visit.station
-      and visit.day == plain_visit.day
+    (occupation, plain_occupation) = (survey.occupations[index], plain.occupations[index])
+    (a, b) = (occupation.readings[number], plain_occupation.readings[number])
+    occupation.station == plain_occupation.station
+      and occupation.day == plain_occupation.day
       and a.at == b.at
       and a.signal == b.signal
       and a.tide == b.tide

@@ -1,13 +1,15 @@
 import ./plan { DayHours, GridSize, Hours }
 import ./samples { SmallPlan, sample_plan }
 
-fn Survey.readings(self) -> List<Reading> { @occupations.flat_map(visit => copy visit.readings) }
+fn Survey.readings(self) -> List<Reading> {
+  @occupations.flat_map(occupation => copy occupation.readings)
+}
 
 test "an occupation has the readings asked for, a minute apart, with no jump" (small: SmallPlan) {
-  for visit in Survey.new(small.plan()).occupations {
-    expect visit.readings.size == small.readings
-    for index in 1..visit.readings.size {
-      (before, after) = (visit.readings[index - 1], visit.readings[index])
+  for occupation in Survey.new(small.plan()).occupations {
+    expect occupation.readings.size == small.readings
+    for index in 1..occupation.readings.size {
+      (before, after) = (occupation.readings[index - 1], occupation.readings[index])
       expect after.at - before.at == 1m
       expect (after.value - before.value).abs() <= 4
     }
@@ -25,8 +27,8 @@ test "the smallest tare would be caught within an occupation, even against the t
 test "a meter that stands for a month never moves more than 4 µGal in a minute" {
   size = GridSize { columns: 2, rows: 1 }
   plan = Plan { ..sample_plan, seed: each(1, 2), size, readings_per_occupation: 30 * 24 * 60 }
-  for visit in Survey.new(plan).occupations {
-    values = visit.readings.map(reading => reading.value)
+  for occupation in Survey.new(plan).occupations {
+    values = occupation.readings.map(reading => reading.value)
     expect every index in 1..values.size { (values[index] - values[index - 1]).abs() <= 4 }
   }
 }
@@ -161,15 +163,15 @@ fn expect_days_as_modelled(plan: Plan, spare: Int) {
   expect survey.stations == unbroken.stations and survey.bodies == unbroken.bodies
   expected = model_visits(plan, unbroken, 1h * hundredths / 100)
   expect survey.occupations.size == expected.size
-  for index, visit in survey.occupations {
+  for index, occupation in survey.occupations {
     model = expected[index]
-    expect visit.station == model.station and visit.day == model.day
-    expect visit.readings.size == plan.readings_per_occupation
-    if visit.day == 1 {
-      expect visit.readings == unbroken.occupations[index].readings
+    expect occupation.station == model.station and occupation.day == model.day
+    expect occupation.readings.size == plan.readings_per_occupation
+    if occupation.day == 1 {
+      expect occupation.readings == unbroken.occupations[index].readings
     }
 
-    for minute, reading in visit.readings {
+    for minute, reading in occupation.readings {
       expect reading.at == model.at + 1m * minute and reading.tares == model.tares
       expect reading.drift == unbroken.drift.after(model.on_curve + 1m * minute)
     }
