@@ -1,10 +1,10 @@
 // Walks the meter through a plan's loops, and keeps all that's true of each reading.
-import random
 import ./days { Visit }
-import ./ground { Body, Ground, Station, whole_microgals }
+import ./draws
+import ./ground { Body, Station, whole_microgals }
 import ./meter { Drift }
 import ./placing
-import ./plan { Chance, Count, PlacedTare, Plan, Unworkable }
+import ./plan { Count, PlacedTare, Plan, Unworkable }
 import ./route
 import ./tide
 import ./timetable
@@ -120,12 +120,6 @@ spec fn tide_at(station: Station, at: Moment) -> Int {
   tide.gravity_change(at, station.latitude, station.longitude).round().to_int() else 0
 }
 
-// Each source of chance has its own stream, so that changing one option leaves the others alone.
-// A stream is numbered by its position here, so reordering these would change every survey.
-type Stream = ground | timetable | drift | tares
-
-fn Stream.open(self, seed: u64) -> random.Rng { random.stream(seed, Int(self)) }
-
 pub fn Survey.new(plan: Plan) -> Survey {
   claim if succeeds { result.stations.size == plan.size.columns * plan.size.rows }
   claim if succeeds {
@@ -187,11 +181,14 @@ pub fn Survey.new(plan: Plan) -> Survey {
   // Neither the ground nor the tares that are drawn for the carried legs depend on the days, or on
   // the tares that are placed.
   claim if succeeds {
-    identical((result.bodies, result.stations), lay_out(plan.without_days().without_placed_tares()))
+    identical(
+      (result.bodies, result.stations),
+      draws.lay_out(plan.without_days().without_placed_tares()),
+    )
   }
 
   claim if succeeds {
-    drawn = carried_tares(
+    drawn = draws.carried_tares(
       plan.seed,
       plan.tare_chance,
       route.stops(result.stations.size, plan.stations_per_loop, plan.pattern).size - 1,
@@ -218,12 +215,12 @@ pub fn Survey.new(plan: Plan) -> Survey {
     planned = route.stops(result.stations.size, plan.stations_per_loop, plan.pattern)
     follows(
       result.occupations,
-      schedule(plan.without_placed_tares(), planned),
+      draws.schedule(plan.without_placed_tares(), planned),
       plan.readings_per_occupation,
     )
   }
 
-  claim if succeeds { identical(result.drift, drift_curve(plan.seed)) }
+  claim if succeeds { identical(result.drift, draws.drift_curve(plan.seed)) }
 
   longest_side = F64(max(plan.size.columns, plan.size.rows) - 1) * F64(plan.spacing)
   if longest_side > max_side_metres { fail Unworkable.too_wide }
@@ -231,12 +228,15 @@ pub fn Survey.new(plan: Plan) -> Survey {
 
   station_count = plan.size.columns * plan.size.rows
   stops = route.stops(station_count, plan.stations_per_loop, plan.pattern)
-  visits = schedule(plan.without_placed_tares(), stops)
-  start = visits[0].arrival
 
-  (bodies, stations) = lay_out(plan.without_days().without_placed_tares())
-  drift = drift_curve(plan.seed)
-  by_chance = tares_by_leg(visits, carried_tares(plan.seed, plan.tare_chance, stops.size - 1))
+  // Placing a tare mustn't change the times, and neither that nor working in days may change the
+  // ground. These draws are never shown those options, which is how that's proved.
+  visits = draws.schedule(plan.without_placed_tares(), stops)
+  (bodies, stations) = draws.lay_out(plan.without_days().without_placed_tares())
+
+  start = visits[0].arrival
+  drift = draws.drift_curve(plan.seed)
+  by_chance = tares_by_leg(visits, draws.carried_tares(plan.seed, plan.tare_chance, stops.size - 1))
   leg_tares = placing.with_placed_tares(plan, visits, by_chance)
 
   var occupations = List<Occupation>(), tares = 0, rested = 0s
@@ -336,29 +336,6 @@ proof fn misses_no_station(
 
   prove any index in 0..visits.size { stops[visits[index].position] == station }
   prove any index in 0..visits.size { occupations[index].station == station }
-}
-
-fn lay_out(plan: Plan) -> (List<Body>, List<Station>) {
-  var rng = Stream.ground.open(plan.seed)
-  ground = Ground.new(plan, edit rng)
-  stations =
-    List.filled_by(plan.size.columns * plan.size.rows, index => ground.station(plan, index))
-  (ground.bodies, stations)
-}
-
-fn schedule(plan: Plan, stops: [Size]) -> List<Visit> {
-  var rng = Stream.timetable.open(plan.seed)
-  days.schedule(plan, stops, timetable.arrivals(plan, stops, edit rng))
-}
-
-fn drift_curve(seed: u64) -> Drift {
-  var rng = Stream.drift.open(seed)
-  Drift.new(edit rng)
-}
-
-fn carried_tares(seed: u64, chance: Chance, legs: Int) -> List<Int> {
-  var rng = Stream.tares.open(seed)
-  List.filled_by(legs, _ => meter.tare_on_leg(chance, edit rng))
 }
 
 // A night draws no tare, so each carried leg has the same one with or without days.
@@ -475,7 +452,7 @@ pub proof fn placing_changes_nothing_else(plan: Plan, index: Size, number: Size)
   }
 
   spec planned = route.stops(survey.stations.size, plan.stations_per_loop, plan.pattern)
-  spec visits = schedule(plain_plan, planned)
+  spec visits = draws.schedule(plain_plan, planned)
   prove identical(plain_plan.without_placed_tares(), plain_plan)
   prove follows(survey.occupations, visits, plan.readings_per_occupation)
   prove follows(plain.occupations, visits, plan.readings_per_occupation)
