@@ -12,7 +12,7 @@ pub data Visit { position: Size, day: Count, arrival: Moment }
 pub spec fn morning_of(day: Count, start: Moment) -> Moment { start + 24h * (day - 1) }
 
 // A leg goes on along the route, or is a night between two loops.
-spec fn is_leg(stops: [Size], start: Moment, from: Visit, to: Visit) -> Bool {
+pub spec fn is_leg(stops: [Size], start: Moment, from: Visit, to: Visit) -> Bool {
   if to.day == from.day {
     to.position == from.position + 1
   } else {

@@ -1,7 +1,8 @@
 // These tests compare a survey that has placed tares with the plain one, reading by reading.
+import ./occupation { Reading }
 import ./plan { DayHours, GridSize, Pattern, PlacedTare, TareSize }
 import ./samples { SmallPlan, sample_plan }
-import ./survey { Reading, Survey }
+import ./survey { Survey }
 
 // A line of the class's sheet.
 data Row { occupation: Size, station: Size, day: Count, reading: Reading }

@@ -1,8 +1,9 @@
 // A survey in a few lines, from which a teacher can tell how hard it will be to reduce.
 import time
 import ./days
+import ./occupation { Reading }
 import ./plan { Plan }
-import ./survey { Reading, Survey }
+import ./survey { Survey }
 
 // A reading's parts as one vector, in µGal. Statistics are taken of all four at once.
 data Parts { signal: F64 = 0.0, tide: F64 = 0.0, drift: F64 = 0.0, tares: F64 = 0.0 }

@@ -1,45 +1,18 @@
-// Walks the meter through a plan's loops, and keeps all that's true of each reading.
+// Makes the survey that a plan asks for, and keeps all that's true of each reading.
 part survey_proofs
 
 import ./days { Visit }
 import ./draws
-import ./ground { Body, Station, whole_microgals }
+import ./ground { Body, Station }
 import ./meter { Drift }
+import ./occupation { Occupation }
 import ./placing
 import ./plan { Count, PlacedTare, Plan, Unworkable }
 import ./route
-import ./tide
 import ./timetable
+import ./walk { drift_time, follows, rests_only_at_night, tide_at }
 
 const max_side_metres = 1_000_000.0
-
-// The tide and the drift move a standing meter by up to 4 µGal a minute, and a tare is at least 20.
-const max_step_at_rest = 10
-
-// Everything but the time is in whole µGal. `tares` is the total of all the tares so far.
-pub data Reading { at: Moment, signal: Int, tide: Int, drift: Int, tares: Int, value: Int }
-
-// One visit to a station, which is given by its position in `Survey.stations`. No proof covers the
-// shape of the tide or of the drift curve, so a jump in either is caught here, as the program runs.
-pub data Occupation {
-  station: Size,
-  day: Count,
-  rested: Duration,  // The total of the nights so far.
-  readings: List<Reading>,
-} where has_no_jump(readings)
-
-// The last reading takes as long as the others.
-pub fn Occupation.end(self) -> Moment {
-  require @readings.size > 0
-
-  @readings[@readings.size - 1].at + timetable.reading_interval
-}
-
-fn has_no_jump(readings: [Reading]) -> Bool {
-  every index in 1..readings.size {
-    (i128(readings[index].value) - i128(readings[index - 1].value)).abs() <= max_step_at_rest
-  }
-}
 
 // Leg n goes from occupation n to occupation n + 1, and `leg_tares[n]` is its tare. It's a night if
 // those are on different days, and otherwise the meter is carried.
@@ -93,33 +66,8 @@ pub type Survey {
     rests_only_at_night(@occupations[leg], @occupations[leg + 1], @occupations[0].readings[0].at)
   }
 
-spec fn rests_only_at_night(from: Occupation, to: Occupation, start: Moment) -> Bool {
-  if to.day == from.day { return to.rested == from.rested }
-  to.day == from.day + 1
-    and from.readings.size > 0
-    and to.readings.size > 0
-    and to.readings[0].at == days.morning_of(to.day, start)
-    and to.rested == from.rested + (to.readings[0].at - from.end())
-}
-
 spec fn keep_loop_whole(plan: Plan, a: Occupation, b: Occupation) -> Bool {
   if route.share_a_loop(a.station, b.station, plan.stations_per_loop) { a.day == b.day }
-}
-
-spec fn follows(occupations: [Occupation], visits: [Visit], per_occupation: Count) -> Bool {
-  occupations.size == visits.size and every index, occupation in occupations {
-    occupation.day == visits[index].day
-      and occupation.readings.size == per_occupation
-      and every number, reading in occupation.readings {
-        reading.at == visits[index].arrival + timetable.reading_interval * number
-      }
-  }
-}
-
-spec fn tide_at(station: Station, at: Moment) -> Int {
-  opaque
-
-  tide.gravity_change(at, station.latitude, station.longitude).round().to_int() else 0
 }
 
 pub fn Survey.new(plan: Plan) -> Survey {
@@ -236,65 +184,10 @@ pub fn Survey.new(plan: Plan) -> Survey {
   visits = draws.schedule(plan.without_placed_tares(), stops)
   (bodies, stations) = draws.lay_out(plan.without_days().without_placed_tares())
 
-  start = visits[0].arrival
   drift = draws.drift_curve(plan.seed)
   by_chance = tares_by_leg(visits, draws.carried_tares(plan.seed, plan.tare_chance, stops.size - 1))
   leg_tares = placing.with_placed_tares(plan, visits, by_chance)
-
-  var occupations = List<Occupation>(), tares = 0, rested = 0s
-  for index, visit in visits {
-    invariant occupations.size == index
-    invariant if index < visits.size { tares == leg_tares[..index].sum() }
-    invariant every earlier, occupation in occupations {
-      every reading in occupation.readings { reading.tares == leg_tares[..earlier].sum() }
-    }
-
-    invariant every occupation in occupations {
-      every reading in occupation.readings {
-        reading.tide == tide_at(stations[occupation.station], reading.at)
-      }
-    }
-
-    invariant if index > 0 { occupations[0].readings[0].at == start }
-    invariant every occupation in occupations {
-      every reading in occupation.readings {
-        reading.drift == drift.after(drift_time(reading.at - start, occupation.rested))
-      }
-    }
-
-    invariant every earlier, occupation in occupations {
-      occupation.station == stops[visits[earlier].position]
-        and occupation.day == visits[earlier].day
-        and occupation.readings.size == plan.readings_per_occupation
-        and occupation.readings[0].at == visits[earlier].arrival
-        and occupation.end() == visits[earlier].arrival + timetable.occupation_length(plan)
-    }
-
-    invariant every earlier, occupation in occupations {
-      every number, reading in occupation.readings {
-        reading.at == visits[earlier].arrival + timetable.reading_interval * number
-      }
-    }
-
-    invariant rested == if index == 0 { 0s } else { occupations[index - 1].rested }
-    invariant if index > 0 { occupations[0].rested == 0s }
-    invariant every leg in 1..index {
-      rests_only_at_night(occupations[leg - 1], occupations[leg], start)
-    }
-
-    if occupations.last() is some(evening) and evening.day != visit.day {
-      rested += visit.arrival - evening.end()
-    }
-
-    stop = stops[visit.position]
-    readings = List.filled_by(plan.readings_per_occupation, number => {
-      at = visit.arrival + timetable.reading_interval * number
-      read_meter(stations[stop], at, drift.after(drift_time(at - start, rested)), tares)
-    })
-
-    occupations.push(Occupation { station: stop, day: visit.day, rested, readings })
-    if index < leg_tares.size { tares += leg_tares[index] }
-  }
+  occupations = walk.take_readings(plan, stations, stops, visits, drift, leg_tares)
 
   prove occupations.size == visits.size
   prove every index in 0..visits.size {
@@ -306,7 +199,7 @@ pub fn Survey.new(plan: Plan) -> Survey {
       keep_loop_whole(plan, occupations[earlier], occupations[later])
     }
   } by {
-    days.loops_are_whole(stops, plan.stations_per_loop, start, visits, earlier, later)
+    days.loops_are_whole(stops, plan.stations_per_loop, visits[0].arrival, visits, earlier, later)
   }
 
   prove every station in 0..station_count {
@@ -345,18 +238,4 @@ fn tares_by_leg(visits: [Visit], carried: [Int]) -> List<Int> {
   List.filled_by(visits.size - 1, leg => {
     if visits[leg].day == visits[leg + 1].day { carried[visits[leg].position] } else { 0 }
   })
-}
-
-// A resting meter drifts more slowly, so only a quarter of its rest counts as time on its curve.
-fn drift_time(elapsed: Duration, rested: Duration) -> Duration { elapsed - rested + rested / 4 }
-
-expect drift_time(8h + 16h, 16h) == 8h + 4h
-
-// Each part is rounded before they're added, so that the whole numbers add up exactly.
-fn read_meter(station: Station, at: Moment, drift: Int, tares: Int) -> Reading {
-  claim result.tide == tide_at(station, at)
-
-  signal = station.signal
-  earth_tide = whole_microgals(tide.gravity_change(at, station.latitude, station.longitude))
-  Reading { at, signal, tide: earth_tide, drift, tares, value: signal + earth_tide + drift + tares }
 }

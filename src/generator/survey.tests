@@ -1,3 +1,4 @@
+import ./occupation { Reading }
 import ./plan { DayHours, GridSize, Hours }
 import ./samples { SmallPlan, sample_plan }
 
@@ -14,14 +15,6 @@ test "an occupation has the readings asked for, a minute apart, with no jump" (s
       expect (after.value - before.value).abs() <= 4
     }
   }
-}
-
-test "the smallest tare would be caught within an occupation, even against the tide and drift" {
-  var readings = copy Survey.new(sample_plan).occupations[0].readings
-  expect has_no_jump(readings)
-  jump = each(16, -16)
-  for edit reading in readings[each(1, 2)..] { reading.value += jump }
-  expect not has_no_jump(readings)
 }
 
 test "a meter that stands for a month never moves more than 4 µGal in a minute" {
