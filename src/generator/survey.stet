@@ -1,5 +1,5 @@
 // Makes the survey that a plan asks for, and keeps all that's true of each reading.
-part survey_proofs
+part survey_proofs, survey_rules
 
 import ./days { Visit }
 import ./draws
@@ -10,7 +10,7 @@ import ./placing
 import ./plan { Count, PlacedTare, Plan, Unworkable }
 import ./route
 import ./timetable
-import ./walk { drift_time, follows, rests_only_at_night, tide_at }
+import ./walk { drift_time, follows, is_at_stops, rests_only_at_night, tide_at }
 
 const max_side_metres = 1_000_000.0
 
@@ -66,118 +66,41 @@ pub type Survey {
     rests_only_at_night(@occupations[leg], @occupations[leg + 1], @occupations[0].readings[0].at)
   }
 
-spec fn keep_loop_whole(plan: Plan, a: Occupation, b: Occupation) -> Bool {
-  if route.share_a_loop(a.station, b.station, plan.stations_per_loop) { a.day == b.day }
-}
-
 pub fn Survey.new(plan: Plan) -> Survey {
-  claim if succeeds { result.stations.size == plan.size.columns * plan.size.rows }
+  claim if succeeds { result.fills_the_grid(plan) }
+  claim if succeeds { result.starts_and_ends_at_the_base() }
+  claim if succeeds { result.misses_no_station() }
+  claim if succeeds { result.returns_after_each_loop(plan) }
+  claim if succeeds { has_each_loop_in_one_day(result.occupations, plan) }
+  claim if succeeds { result.keeps_to_hours(plan) }
+  claim if succeeds { result.has_placed_tares(plan) }
   claim if succeeds {
-    every index, station in result.stations { station.is_in_place(plan, index) }
+    result.keeps_to_route(route.stops(result.stations.size, plan.stations_per_loop, plan.pattern))
   }
 
-  claim if succeeds {
-    result.occupations[0].station == route.base
-      and result.occupations[result.occupations.size - 1].station == route.base
-  }
-
-  claim if succeeds {
-    every station in 0..result.stations.size {
-      any occupation in result.occupations { occupation.station == station }
-    }
-  }
-
-  claim if succeeds {
-    route.returns_after_each_loop(
-      result.occupations.map(occupation => occupation.station),
-      plan.stations_per_loop,
-    )
-  }
-
-  // Apart from the mornings after each night, the walk is the plan's route, so all that's claimed
-  // of that holds here too.
-  claim if succeeds {
-    planned = route.stops(result.stations.size, plan.stations_per_loop, plan.pattern)
-    nights = result.occupations[result.occupations.size - 1].day - 1
-    result.occupations.size == planned.size + nights
-      and every index, occupation in result.occupations {
-        planned.get(index - (occupation.day - 1)) == occupation.station
-      }
-  }
-
-  claim if succeeds and plan.day_hours is none {
-    every occupation in result.occupations { occupation.day == 1 }
-  }
-
-  // All the visits to a loop's stations are on one day.
-  claim if succeeds {
-    every later in 0..result.occupations.size {
-      every earlier in 0..later {
-        keep_loop_whole(plan, result.occupations[earlier], result.occupations[later])
-      }
-    }
-  }
-
-  // Every occupation is over within the plan's hours of its day's morning.
-  claim if succeeds and plan.day_hours is some(hours) {
-    every occupation in result.occupations {
-      days.fits_in(
-        occupation.end() - days.morning_of(occupation.day, result.occupations[0].readings[0].at),
-        hours,
-      )
-    }
-  }
-
-  // Neither the ground nor the tares that are drawn for the carried legs depend on the days, or on
-  // the tares that are placed.
-  claim if succeeds {
-    identical(
-      (result.bodies, result.stations),
-      draws.lay_out(plan.without_days().without_placed_tares()),
-    )
-  }
-
-  claim if succeeds {
-    drawn = draws.carried_tares(
-      plan.seed,
-      plan.tare_chance,
-      route.stops(result.stations.size, plan.stations_per_loop, plan.pattern).size - 1,
-    )
-    every leg, tare in result.leg_tares {
-      day = result.occupations[leg].day
-      if result.occupations[leg + 1].day == day and not placing.is_placed_on(leg, plan) {
-        drawn.get(leg - (day - 1)) == tare
-      }
-    }
-  }
-
-  // Every placed tare is on the leg that leads to its reading, at exactly its size.
-  claim if succeeds {
-    every tare in plan.placed_tares {
-      any leg in 0..result.leg_tares.size {
-        tare.reading == placing.reading_after(leg, plan) and result.leg_tares[leg] == tare.size
-      }
-    }
-  }
-
-  // Neither the times nor the drift curve depend on the tares that are placed.
-  claim if succeeds {
-    planned = route.stops(result.stations.size, plan.stations_per_loop, plan.pattern)
-    follows(
-      result.occupations,
-      draws.schedule(plan.without_placed_tares(), planned),
-      plan.readings_per_occupation,
-    )
-  }
-
+  // Each part is what its own options give, whatever the other options are.
   claim if succeeds { identical(result.drift, draws.drift_curve(plan.seed)) }
+  claim if succeeds {
+    ground = draws.lay_out(plan.without_days().without_placed_tares())
+    identical((result.bodies, result.stations), ground)
+  }
+
+  claim if succeeds {
+    planned = route.stops(result.stations.size, plan.stations_per_loop, plan.pattern)
+    timed = draws.schedule(plan.without_placed_tares(), planned)
+    follows(result.occupations, timed, plan.readings_per_occupation)
+  }
+
+  claim if succeeds {
+    legs = route.stops(result.stations.size, plan.stations_per_loop, plan.pattern).size - 1
+    result.has_drawn_tares(plan, draws.carried_tares(plan.seed, plan.tare_chance, legs))
+  }
 
   longest_side = F64(max(plan.size.columns, plan.size.rows) - 1) * F64(plan.spacing)
   if longest_side > max_side_metres { fail Unworkable.too_wide }
   if timetable.is_hopeless(plan) { fail Unworkable.too_long }
 
-  station_count = plan.size.columns * plan.size.rows
-  stops = route.stops(station_count, plan.stations_per_loop, plan.pattern)
+  stops = route.stops(plan.size.columns * plan.size.rows, plan.stations_per_loop, plan.pattern)
 
   // Placing a tare mustn't change the times, and neither that nor working in days may change the
   // ground. These draws are never shown those options, which is how that's proved.
@@ -189,52 +112,26 @@ pub fn Survey.new(plan: Plan) -> Survey {
   leg_tares = placing.with_placed_tares(plan, visits, by_chance)
   occupations = walk.take_readings(plan, stations, stops, visits, drift, leg_tares)
 
-  prove occupations.size == visits.size
-  prove every index in 0..visits.size {
-    occupations[index].station == stops[visits[index].position]
-  }
-
-  prove every later in 0..visits.size {
-    every earlier in 0..later {
-      keep_loop_whole(plan, occupations[earlier], occupations[later])
-    }
-  } by {
-    days.loops_are_whole(stops, plan.stations_per_loop, visits[0].arrival, visits, earlier, later)
-  }
-
-  prove every station in 0..station_count {
+  proof no_loop_spans_a_night(plan, stops, visits[0].arrival, visits, occupations)
+  prove every station in 0..stations.size {
     any occupation in occupations { occupation.station == station }
   } by {
-    misses_no_station(stops, visits, occupations, station)
+    stop_is_occupied(stops, visits, occupations, station)
   }
 
   Survey { bodies, stations, occupations, leg_tares, drift }
 }
 
-proof fn misses_no_station(
-  stops: [Size],
-  visits: [Visit],
-  occupations: [Occupation],
-  station: Size,
-) {
-  require stops.has(station) and occupations.size == visits.size
-  require every visit in visits { visit.position < stops.size }
-  require every stop in stops {
-    any visit in visits { stops[visit.position] == stop }
-  }
-
-  require every index in 0..visits.size {
-    occupations[index].station == stops[visits[index].position]
-  }
-
-  claim any occupation in occupations { occupation.station == station }
-
-  prove any index in 0..visits.size { stops[visits[index].position] == station }
-  prove any index in 0..visits.size { occupations[index].station == station }
-}
-
 // A night draws no tare, so each carried leg has the same one with or without days.
 fn tares_by_leg(visits: [Visit], carried: [Int]) -> List<Int> {
+  claim result.size == visits.size - 1 and every leg, tare in result {
+    if visits[leg].day == visits[leg + 1].day {
+      carried.get(visits[leg].position) == tare
+    } else {
+      tare == 0
+    }
+  }
+
   List.filled_by(visits.size - 1, leg => {
     if visits[leg].day == visits[leg + 1].day { carried[visits[leg].position] } else { 0 }
   })

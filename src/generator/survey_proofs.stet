@@ -1,4 +1,5 @@
-// What follows from a survey's claims, when two of its readings or two surveys are compared.
+// What follows from a survey's claims, when two of its readings or two surveys are compared. The
+// lemmas that these proofs and `Survey.new` rest on come last.
 part of survey
 
 // Nothing jumps while the meter stands still: once the tide model and the drift curve are taken
@@ -130,4 +131,45 @@ proof fn same_times_give_same_rest(
   if index > 0 {
     same_times_give_same_rest(a, b, visits, per_occupation, index - 1)
   }
+}
+
+proof fn no_loop_spans_a_night(
+  plan: Plan,
+  stops: [Size],
+  start: Moment,
+  visits: [Visit],
+  occupations: [Occupation],
+) {
+  require route.takes_loops_in_turn(stops, plan.stations_per_loop) and visits.size <= Size.largest()
+  require every visit in visits { visit.position < stops.size }
+  require every leg in 1..visits.size { days.is_leg(stops, start, visits[leg - 1], visits[leg]) }
+  require is_at_stops(occupations, visits, stops)
+  require follows(occupations, visits, plan.readings_per_occupation)
+
+  claim has_each_loop_in_one_day(occupations, plan)
+
+  prove every later in 0..visits.size {
+    every earlier in 0..later {
+      keep_loop_whole(plan, occupations[earlier], occupations[later])
+    }
+  } by {
+    days.loops_are_whole(stops, plan.stations_per_loop, start, visits, earlier, later)
+  }
+}
+
+proof fn stop_is_occupied(
+  stops: [Size],
+  visits: [Visit],
+  occupations: [Occupation],
+  station: Size,
+) {
+  require stops.has(station) and is_at_stops(occupations, visits, stops)
+  require every stop in stops {
+    any visit in visits { stops[visit.position] == stop }
+  }
+
+  claim any occupation in occupations { occupation.station == station }
+
+  prove any index in 0..visits.size { stops[visits[index].position] == station }
+  prove any index in 0..visits.size { occupations[index].station == station }
 }
