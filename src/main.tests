@@ -141,44 +141,9 @@ test "with no pattern, generate prints and writes what the step pattern does" wi
   })
 }
 
-test "the help names the default pattern" with scenarios {
-  with_tool(() => {
-    expect run_command("generate --help").stdout.contains("(step by default)")
-  })
-}
-
-test "the help lists --day-hours" with scenarios {
-  with_tool(() => {
-    expect run_command("generate --help").stdout.contains("--day-hours H")
-  })
-}
-
-test "the help lists --tare" with scenarios {
-  with_tool(() => {
-    expect run_command("generate --help").stdout.contains("--tare READING:SIZE")
-  })
-}
-
-test "generate never writes over anything" with scenarios {
-  with_tool(() => {
-    run_cleanly("generate s --seed 1")
-    before = survey_files("s")
-    expect run_command("generate s --seed 2") == folder_exists("s")
-    expect survey_files("s") == before
-
-    write_file("notes", "mine")
-    expect run_command("generate notes --seed 2") == refusal(1, `"notes": it already exists`)
-    expect contents("notes") == "mine"
-  })
-}
-
-test "a folder with any file of mine in it is left as it is" with scenarios {
-  mine = each("s/notes.txt", "s/.hidden", "s/truth/legs.csv", "s/deep/down/notes.txt")
-  with_tool(() => {
-    write_file(mine, "mine")
-    expect run_command("generate s --seed 1") == folder_exists("s")
-    expect contents(mine) == "mine" and read_file("s/readings.csv") is none
-  })
+test "the help gives the default pattern, --day-hours and --tare" with scenarios {
+  words = each("(step by default)", "--day-hours H", "--tare READING:SIZE")
+  with_tool(() => { expect run_command("generate --help").stdout.contains(words) })
 }
 
 const staff = 50
@@ -191,8 +156,12 @@ fn make_guarded_folder(path: Path) {
 
 fn metadata(path: Path) -> Metadata? { file_details.metadata(path, follow: false) }
 
-fn everything_here() -> List<Metadata?> {
-  io.walk(".", _ => true).map(entry => metadata(entry.path))
+fn everything_here() -> List<(List<u8>?, Metadata?)> {
+  io.walk(".", _ => true).map(entry => {
+    is_file = io.stat_no_follow(entry.path)?.kind == :file
+    bytes: List<u8>? = if is_file { io.read(entry.path) } else { none }
+    (bytes, metadata(entry.path))
+  })
 }
 
 fn file_exists(path: Str) -> CommandResult { refusal(1, "\"{path}\": it already exists") }
@@ -213,40 +182,53 @@ test "an empty folder that guards the truth is refused, and can hold a new one" 
   })
 }
 
-table Existing   | is_folder: Bool {
-  empty_folder   | true
-  full_folder    | true
-  link_to_folder | true
-  file           | false
-  pipe           | false
-  link_to_file   | false
-  broken_link    | false
-}
+// What can be found under a name.
+type Entry = file | pipe | empty_folder | folder_with(file: Text) | survey | link_to(target: Text)
 
-fn Existing.make(self, path: Path) {
-  make_guarded_folder("/here/other")
-  write_file("other/notes.txt", "mine")
+fn Entry.make(self, name: Str) {
+  path = system.any_path(name)
   match self {
-    :empty_folder => make_guarded_folder(path)
-    :full_folder => io.rename("other", path)
-    :link_to_folder => file_details.make_symlink("/here/other", path)
-    :file => io.rename("other/notes.txt", path)
+    :file => write_file(name, "mine")
     :pipe => file_details.make_pipe(path, 0o600)
-    :link_to_file => file_details.make_symlink("/here/other/notes.txt", path)
-    :broken_link => file_details.make_symlink("/here/nowhere", path)
+    :empty_folder => make_guarded_folder(path)
+    :folder_with(file) => {
+      make_guarded_folder(path)
+      write_file("{name}/{file}", "mine")
+    }
+    :survey => run_cleanly("generate {name} --seed 2")
+    :link_to(target) => file_details.make_symlink(system.any_path(target), path)
   }
 }
 
+const existing_folders: List<Entry> = [
+  :empty_folder,
+  :survey,
+  :folder_with("notes.txt"),
+  :folder_with(".hidden"),
+  :folder_with("truth/legs.csv"),
+  :folder_with("deep/down/notes.txt"),
+  :link_to("/here/other"),
+]
+
+const existing_files: List<Entry> = [
+  :file,
+  :pipe,
+  :link_to("/here/other/notes.txt"),
+  :link_to("/here/nowhere"),
+]
+
 test "whatever has the survey's name is refused and left untouched" with scenarios {
-  existing = each(Existing.all)
+  existing = each(existing_folders + existing_files)
   name = each("year/exam", "year/exam/", "./year//exam", "/here/year/exam")
   with_tool(() => {
     io.make_folders("year")
+    Entry.folder_with("notes.txt").make("other")
     existing.make("year/exam")
     before = everything_here()
     result = run_command("generate {name} --seed 1 --size 2x1")
     expect everything_here() == before
-    expect result == if existing.is_folder { folder_exists(name) } else { file_exists(name) }
+    expect result
+      == if existing_folders.has(existing) { folder_exists(name) } else { file_exists(name) }
   })
 }
 
@@ -1067,23 +1049,15 @@ fn spelled(name: Str, endings: Endings) -> Text {
   name + endings.map(ending => ending.text).join("")
 }
 
-table LinkTarget | path: Str {
-  truth          | "/here/truth"
-  other_answer   | "bob"
-  file           | "bob/legs.csv"
-  nothing        | "nowhere"
-  itself         | "alice"
-}
-
 test "an answer is refused if it's a link, however it's spelled and wherever it leads" (
-  target: LinkTarget,
   endings: Endings,
 ) with scenarios {
+  link = Entry.link_to(each("/here/truth", "bob", "bob/legs.csv", "nowhere", "alice"))
   answer = spelled("subs/alice", endings)
   with_tool(() => {
     write_solution("truth", three_stations, one_tare)
     write_solution("subs/bob", three_stations, one_tare)
-    file_details.make_symlink(system.any_path(target.path), "subs/alice")
+    link.make("subs/alice")
     expect run_command("score truth {answer}") == answer_is_link(system.any_path(answer).display())
   })
 }
@@ -1106,30 +1080,24 @@ test "a link is fine as the truth, higher up, or as both folders spelled alike" 
   })
 }
 
-type OddFile = pipe | folder | link_inside | link_outside | link_to_pipe | broken_link
-
-fn OddFile.make(self, path: Path) {
-  match self {
-    :pipe => file_details.make_pipe(path, 0o600)
-    :folder => write_file("{path.display()}/draft.csv", three_stations)
-    :link_inside => file_details.make_symlink("moved.csv", path)
-    :link_outside => file_details.make_symlink("../whole/legs.csv", path)
-    :link_to_pipe => {
-      file_details.make_pipe("pipe", 0o600)
-      file_details.make_symlink("../pipe", path)
-    }
-    :broken_link => file_details.make_symlink("nowhere", path)
-  }
-}
+const odd_files: List<Entry> = [
+  :pipe,
+  :folder_with("draft.csv"),
+  :link_to("moved.csv"),
+  :link_to("../whole/legs.csv"),
+  :link_to("../pipe"),
+  :link_to("nowhere"),
+]
 
 test "only an ordinary file is read, under either name in either folder" with scenarios {
-  odd = each(OddFile.all)
+  odd = each(odd_files)
   name = each("stations.csv", "legs.csv")
   folders = each("whole odd", "odd whole", "odd odd")
   with_tool(() => {
     write_solution("whole", three_stations, one_tare)
     write_solution("odd", three_stations, one_tare)
     io.rename("odd/{name}", "odd/moved.csv")
+    Entry.pipe.make("pipe")
     odd.make("odd/{name}")
     expect run_command("score {folders}") == refusal(1, "odd/{name}: it's not an ordinary file")
   })
