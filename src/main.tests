@@ -1,5 +1,4 @@
 // These tests run the real main on a simulated machine.
-import csv
 import file_details
 import tasks
 import unix { Metadata }
@@ -7,6 +6,7 @@ import server/scenarios {
   CommandResult, check_all_or_nothing, check_concurrent, main_host, read_file, run_command,
   start_command, write_file,
 }
+import generator/dataset { LegRow, PartsRow, ReadingRow, StationRow, rows_of }
 
 fn with_tool(scene: fn()) { scenarios.run(main, autostart: false, scene) }
 
@@ -25,35 +25,16 @@ fn survey_files(folder: Str) -> List<Text> {
   dataset.File.all.map(file => contents("{folder}/{file.path}"))
 }
 
-data ReadingRow {
-  reading: Int,
-  occupation: Int,
-  time: Text,
-  station: Text,
-  gravity_ugal: Int,
-  day: Int = 1,
-}
-
-data StationRow { station: Text, gravity_ugal: Int }
-data LegRow { leg: Int, from: Text, to: Text, drift_ugal: Int, tare_ugal: Int }
-data PartsRow { reading: Int, signal_ugal: Int, tide_ugal: Int, drift_ugal: Int, tares_ugal: Int }
-
-ReadingRow is csv.Csv
-StationRow is csv.Csv
-LegRow is csv.Csv
-PartsRow is csv.Csv
-
 fn reading_rows(folder: Str) -> List<ReadingRow> {
-  options = csv.RecordOptions { allow_missing: ["day"] }
-  csv.decode<ReadingRow>(contents("{folder}/readings.csv"), ',', options)
+  rows_of<ReadingRow>(contents("{folder}/readings.csv"))
 }
 
 // Checks the spec's rules on the files alone, as someone who had only those would.
 fn expect_consistent_files(folder: Str) {
   readings = reading_rows(folder)
-  parts = csv.decode<PartsRow>(contents("{folder}/truth/parts.csv"), ',')
-  legs = csv.decode<LegRow>(contents("{folder}/truth/legs.csv"), ',')
-  stations = csv.decode<StationRow>(contents("{folder}/truth/stations.csv"), ',')
+  parts = rows_of<PartsRow>(contents("{folder}/truth/parts.csv"))
+  legs = rows_of<LegRow>(contents("{folder}/truth/legs.csv"))
+  stations = rows_of<StationRow>(contents("{folder}/truth/stations.csv"))
   signals = Map.of(stations, row => (row.station, row.gravity_ugal))
 
   expect parts.size == readings.size and signals.size == stations.size
@@ -622,8 +603,8 @@ test "the truth scored against itself has no error on any station or leg" with s
   size = each("2x1", "4x3")
   with_tool(() => {
     run_cleanly("generate s --seed 9 --size {size} --pattern {pattern.name} --tare-chance 0.3")
-    stations = csv.decode<StationRow>(contents("s/truth/stations.csv"), ',')
-    legs = csv.decode<LegRow>(contents("s/truth/legs.csv"), ',')
+    stations = rows_of<StationRow>(contents("s/truth/stations.csv"))
+    legs = rows_of<LegRow>(contents("s/truth/legs.csv"))
     result = run_command("score s/truth s/truth")
     expect result.exit_code == 0 and result.stderr == ""
 
@@ -645,17 +626,20 @@ test "the truth scored against itself has no error on any station or leg" with s
   })
 }
 
-// Makes the survey s, and copies its truth to the folder a, with one piece of text replaced.
-fn write_answer(from: Str, to: Str) {
-  run_cleanly("generate s --seed 7 --pattern circuit")
+// Makes the survey s, and copies its truth to the folder a with a change to each file.
+fn write_answer(options: Str, change: fn(Str) -> List<u8>) {
+  run_cleanly("generate s --seed 7 {options}")
   for name in ["stations.csv", "legs.csv"] {
-    write_file("a/{name}", contents("s/truth/{name}").replace(from, to))
+    write_file("a/{name}", change(contents("s/truth/{name}")))
   }
 }
 
 test "a tare that the answer leaves out shows on its leg" with scenarios {
   with_tool(() => {
-    write_answer("31,R4C6,R4C5,5,179", "31,R4C6,R4C5,5,0")
+    write_answer("--pattern circuit", file => {
+      file.replace("31,R4C6,R4C5,5,179", "31,R4C6,R4C5,5,0").into_bytes()
+    })
+
     output = run_command("score s/truth a").stdout
     expect output.contains(
       "31  R4C6  R4C5      5   5.000  0.000   179    0.000  -179.000  missed\n"
@@ -671,42 +655,17 @@ test "an answer that can't be scored is refused" with scenarios {
     ("BASE,980", "HOME,980", "a/stations.csv: BASE and another station are needed"),
   )
   with_tool(() => {
-    write_answer(from, to)
+    write_answer("--pattern circuit", file => file.replace(from, to).into_bytes())
     expect run_command("score s/truth a") == refusal(1, message)
     expect run_command("score s a") == refusal(1, `"s/stations.csv": no such file or folder`)
   })
 }
 
-// Makes the survey s, and copies its truth to the folder a, with more at the end of each line.
-fn write_wider_answer(headings: [u8], cells: [u8]) {
-  run_cleanly("generate s --seed 7 --size 3x2")
-  for name in ["stations.csv", "legs.csv"] {
-    var bytes = List<u8>()
-    for index, line in contents("s/truth/{name}").lines() {
-      bytes.extend(concat([line, if index == 0 { headings } else { cells }, "\n"]))
-    }
-
-    write_file("a/{name}", bytes)
-  }
-}
-
-test "an answer's other columns may share a name" with scenarios {
-  with_tool(() => {
-    write_wider_answer(",sigma,sigma", ",1.5,8")
-    expect run_command("score s/truth a") == run_command("score s/truth s/truth")
-  })
-}
-
-test "an answer's other columns may have a µ as Windows writes it" with scenarios {
-  with_tool(() => {
-    write_wider_answer(",unit", [',', 0xb5, 'G', 'a', 'l'])
-    expect run_command("score s/truth a") == run_command("score s/truth s/truth")
-  })
-}
-
 // A column that scoring has no use for. There are few headings, so that they're often repeated.
 type Heading = sigma | padded_sigma | empty | blank | drawn(List<u8>)
-data OtherColumn { place: u8, heading: Heading, cell: List<u8> }
+
+// `place` counts from the end of the row.
+data OtherColumn { place: u8 = 0, heading: Heading, cell: List<u8> }
 type OtherColumns = List<OtherColumn> where it.size <= 6
 
 fn Heading.bytes(self) -> List<u8> {
@@ -730,13 +689,29 @@ fn with_columns(file: Str, others: [OtherColumn]) -> List<u8> {
     var cells = line.split(',').map(cell => copy cell.bytes)
     for other in others {
       cell = if index == 0 { other.heading.bytes() } else { other.cell }
-      cells.insert(Int(other.place) % (cells.size + 1), as_cell(cell))
+      cells.insert(cells.size - Int(other.place) % (cells.size + 1), as_cell(cell))
     }
 
     bytes.extend(concat([cells.join(","), "\n"]))
   }
 
   bytes
+}
+
+test "an answer's other columns may share a name" with scenarios {
+  sigmas = ["1.5", "8"].map(cell => OtherColumn { heading: :sigma, cell: concat([cell]) })
+  with_tool(() => {
+    write_answer("--size 3x2", file => with_columns(file, sigmas))
+    expect run_command("score s/truth a") == run_command("score s/truth s/truth")
+  })
+}
+
+test "an answer's other columns may have a µ as Windows writes it" with scenarios {
+  unit = OtherColumn { heading: :drawn(concat(["unit"])), cell: [0xb5, 'G', 'a', 'l'] }
+  with_tool(() => {
+    write_answer("--size 3x2", file => with_columns(file, [unit]))
+    expect run_command("score s/truth a") == run_command("score s/truth s/truth")
+  })
 }
 
 const flawed_files: List<(Text, Text)> = [

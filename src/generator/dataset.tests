@@ -4,7 +4,9 @@ import ./plan { GridSize, Metres }
 import ./samples { SmallPlan, sample_plan }
 import ./tide
 
-data ReadingRow {
+// The files' rows, which the tests of the command read too.
+pub data ReadingRow {
+  reading: Int,
   occupation: Int,
   time: Text,
   station: Text,
@@ -14,19 +16,35 @@ data ReadingRow {
   latitude: F64,
   longitude: F64,
   gravity_ugal: Int,
+  day: Int = 1,
 }
 
-data PartsRow { signal_ugal: Int, tide_ugal: Int, drift_ugal: Int, tares_ugal: Int }
-data LegRow { leg: Int, from: Text, to: Text, drift_ugal: Int, tare_ugal: Int }
+pub data StationRow { station: Text, gravity_ugal: Int }
+pub data LegRow { leg: Int, from: Text, to: Text, drift_ugal: Int, tare_ugal: Int }
 
-ReadingRow is csv.Csv
-PartsRow is csv.Csv
-LegRow is csv.Csv
+pub data PartsRow {
+  reading: Int,
+  signal_ugal: Int,
+  tide_ugal: Int,
+  drift_ugal: Int,
+  tares_ugal: Int,
+}
+
+pub ReadingRow is csv.Csv
+pub StationRow is csv.Csv
+pub LegRow is csv.Csv
+pub PartsRow is csv.Csv
+
+// Only a survey in field days has the day's column.
+pub fn rows_of<Row: csv.Csv + Owned>(file: Str) -> List<Row>
+    fails csv.ParseError | csv.RecordError {
+  csv.decode<Row>(file, ',', csv.RecordOptions { allow_missing: ["day"] })
+}
 
 fn Dataset.rows<Row: csv.Csv + Owned>(self, file: File) -> List<Row> {
   var bytes = List<u8>()
   @write(file, line => bytes.extend(line))
-  csv.decode<Row>(bytes.utf8_lossy(), ',')
+  rows_of<Row>(bytes.utf8_lossy())
 }
 
 fn ReadingRow.at(self) -> Moment { time.parse(@time) else panic("{@time} isn't a time") }
@@ -83,6 +101,7 @@ test "the files hold the survey that was made, row for row" (small: SmallPlan) {
       expect row.at() == reading.at and row.gravity_ugal == reading.value
       expect Metres.from_float(row.elevation_m, :half_even) == station.elevation
       expect parts[next] == PartsRow {
+        reading: next + 1,
         signal_ugal: reading.signal,
         tide_ugal: reading.tide,
         drift_ugal: reading.drift,
