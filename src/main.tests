@@ -2,125 +2,25 @@
 import file_details
 import tasks
 import unix { Metadata }
+import generator/dataset { LegRow, ReadingRow, StationRow, rows_of }
 import server/scenarios {
   CommandResult, check_all_or_nothing, check_concurrent, main_host, read_file, run_command,
   start_command, write_file,
 }
-import generator/dataset { LegRow, PartsRow, ReadingRow, StationRow, rows_of }
+import ./tests/made_surveys { expect_consistent_files, reading_rows, survey_files }
 
-fn with_tool(scene: fn()) { scenarios.run(main, autostart: false, scene) }
+pub fn with_tool(scene: fn()) { scenarios.run(main, autostart: false, scene) }
 
-fn run_cleanly(command: Str) {
+pub fn run_cleanly(command: Str) {
   result = run_command(command)
   expect result.exit_code == 0 and result.stderr == ""
 }
 
-fn refusal(exit_code: u8, message: Str) -> CommandResult {
+pub fn refusal(exit_code: u8, message: Str) -> CommandResult {
   CommandResult { exit_code, stderr: "gravsim: {message}\n" }
 }
 
-fn contents(path: Str) -> Text { read_file(path) else panic("{path} is missing") }
-
-fn survey_files(folder: Str) -> List<Text> {
-  dataset.File.all.map(file => contents("{folder}/{file.path}"))
-}
-
-fn reading_rows(folder: Str) -> List<ReadingRow> {
-  rows_of<ReadingRow>(contents("{folder}/readings.csv"))
-}
-
-// Checks the spec's rules on the files alone, as someone who had only those would.
-fn expect_consistent_files(folder: Str) {
-  readings = reading_rows(folder)
-  parts = rows_of<PartsRow>(contents("{folder}/truth/parts.csv"))
-  legs = rows_of<LegRow>(contents("{folder}/truth/legs.csv"))
-  stations = rows_of<StationRow>(contents("{folder}/truth/stations.csv"))
-  signals = Map.of(stations, row => (row.station, row.gravity_ugal))
-
-  expect parts.size == readings.size and signals.size == stations.size
-  expect Set.of(readings.map(row => row.station)) == Set.of(signals.keys())
-  expect legs.size == readings[readings.size - 1].occupation - 1
-  for index, row in readings {
-    part = parts[index]
-    legs_before = legs[..row.occupation - 1]
-    tares = legs_before.sum(leg => leg.tare_ugal)
-    expect row.reading == index + 1 and part.reading == index + 1
-    expect part.signal_ugal == signals[row.station] and part.tares_ugal == tares
-    expect row.gravity_ugal == signals[row.station] + part.tide_ugal + part.drift_ugal + tares
-
-    if index == 0 { continue }
-    previous = readings[index - 1]
-    expect previous.time < row.time
-    if row.occupation == previous.occupation {
-      expect row.station == previous.station and row.day == previous.day
-    } else {
-      leg = legs[previous.occupation - 1]
-      expect leg.leg == previous.occupation and row.occupation == previous.occupation + 1
-      expect leg.from == previous.station and leg.to == row.station
-      expect part.drift_ugal == legs_before.sum(each_leg => each_leg.drift_ugal)
-      if row.day == previous.day {
-        expect leg.from != leg.to
-      } else {
-        expect row.day == previous.day + 1 and row.time.ends_with("T07:00:00.000Z")
-        expect leg.from == "BASE" and leg.to == "BASE" and leg.tare_ugal == 0
-      }
-    }
-  }
-}
-
-test "the files add up exactly, with tares only between stations" with scenarios {
-  pattern = each(Pattern.all)
-  shape = each("--size 2x1", "--size 1x4 --loop 1 --readings 1", "--size 4x3 --loop 5")
-  chance = each("0", "0.4", "1")
-  options = "--seed 5 --pattern {pattern.name} {shape} --tare-chance {chance}"
-  with_tool(() => {
-    run_cleanly("generate s {options}")
-    expect_consistent_files("s")
-    run_cleanly("generate days {options} --day-hours 1.9")
-    expect_consistent_files("days")
-  })
-}
-
-test "the same seed and options give the same files, and the truth records them" with scenarios {
-  options = "--seed 18446744073709551615 --size 3x4 --spacing 2.5 --loop 4 --pattern ladder"
-    + " --readings 2 --tare-chance 0.25"
-    + each("", " --day-hours 0.75")
-    + each("", " --tare 7:-35 --tare 3:900")
-  with_tool(() => {
-    run_cleanly("generate a {options}")
-    run_cleanly("generate b {options}")
-    run_cleanly("generate c {contents("a/truth/options.txt").trim()}")
-    expect survey_files("a") == survey_files("b")
-    expect survey_files("a") == survey_files("c")
-  })
-}
-
-test "each option reaches the survey, and the defaults are the README's" with scenarios {
-  given =
-    "--seed 4 --size 3x2 --spacing 2.500 --loop 4 --pattern ladder --readings 5 --tare-chance 1"
-  with_tool(() => {
-    run_cleanly("generate given {given}")
-    expect contents("given/truth/options.txt") == "{given}\n"
-    readings = reading_rows("given")
-    expect readings.size == 11 * 5
-    expect readings.filter(row => row.reading % 5 == 1).map(row => row.station).join(" ")
-      == "BASE R1C2 R1C3 R2C3 R2C2 R2C3 R1C3 R1C2 BASE R2C1 BASE"
-
-    run_cleanly("generate plain --seed 4")
-    expect contents("plain/truth/options.txt")
-      == "--seed 4 --size 8x6 --spacing 100.000 --loop 6 --pattern step --readings 3"
-        + " --tare-chance 0.05\n"
-  })
-}
-
-test "with no pattern, generate prints and writes what the step pattern does" with scenarios {
-  options = each("--seed 7", "--seed 8 --size 2x1", "--seed 9 --size 3x4 --loop 1 --tare-chance 1")
-  with_tool(() => {
-    plain = run_command("generate plain {options}")
-    expect plain.exit_code == 0 and plain == run_command("generate named {options} --pattern step")
-    expect survey_files("plain") == survey_files("named")
-  })
-}
+pub fn contents(path: Str) -> Text { read_file(path) else panic("{path} is missing") }
 
 test "the help gives the default pattern, --day-hours and --tare" with scenarios {
   words = each("(step by default)", "--day-hours H", "--tare READING:SIZE")
@@ -255,166 +155,6 @@ test "whatever fails, a survey's folder is whole or absent" with scenarios {
 test "two surveys made at once in one folder aren't mixed" with scenarios {
   with_tool(() => {
     check_concurrent("generate s --seed 1 --size 2x1", "generate s --seed 2 --size 2x1")
-  })
-}
-
-test "a bad plan is refused, and nothing is written" with scenarios {
-  (options, message) = each(
-    (
-      "--size 1x1",
-      "--size must be COLUMNSxROWS, such as 8x6, with at least two stations (see --help)",
-    ),
-    ("--spacing 0", "--spacing: must be above 0 (see --help)"),
-    ("--loop 0", "--loop: must be at least 1 (see --help)"),
-    ("--readings 0", "--readings: must be at least 1 (see --help)"),
-    ("--tare-chance 1.5", "--tare-chance: must be from 0 to 1 (see --help)"),
-    ("--day-hours 0", "--day-hours: must be above 0 and below 24 (see --help)"),
-    ("--day-hours -8", "--day-hours: must be above 0 and below 24 (see --help)"),
-    ("--day-hours 24", "--day-hours: must be above 0 and below 24 (see --help)"),
-    (
-      "--day-hours 8.001",
-      "--day-hours has to be a number with at most 2 decimal places (see --help)",
-    ),
-    ("--day-hours 8h", "--day-hours has to be a number with at most 2 decimal places (see --help)"),
-    ("--spacing 900000", "the grid is over 1000 km along a side, which is too much for a flat map"),
-    ("--readings 9000000", "the survey would run into the year 2100, where the tide model ends"),
-  )
-  with_tool(() => {
-    expect run_command("generate s --seed 1 {options}") == refusal(2, message)
-    expect read_file("s/readings.csv") is none
-  })
-}
-
-test "a profile of exactly 1000 km is made, and a longer one is refused" with scenarios {
-  options = "--seed 7 --size 3x1 --pattern circuit"
-  summary = """
-    12 readings at 3 stations, over 46.8 hours from 2025-09-22
-    0 tares on 3 legs
-    standard deviation in uGal: signal 23633, tide 7, drift 534, tares 0
-
-    """
-  with_tool(() => {
-    expect run_command("generate s {options} --spacing 500000.001")
-      == refusal(2, "the grid is over 1000 km along a side, which is too much for a flat map")
-    expect run_command("generate s {options} --spacing 500000") == CommandResult { stdout: summary }
-  })
-}
-
-// The deviations were checked against Python's statistics.pstdev of truth/parts.csv.
-test "generate sums up the survey" with scenarios {
-  step_summary = """
-    450 readings at 48 stations, over 16.0 hours from 2025-09-22
-    8 tares on 149 legs
-    standard deviation in uGal: signal 2493, tide 42, drift 143, tares 137
-
-    """
-  circuit_summary = """
-    168 readings at 48 stations, over 6.2 hours from 2025-09-22
-    3 tares on 55 legs
-    standard deviation in uGal: signal 2466, tide 33, drift 67, tares 95
-
-    """
-  with_tool(() => {
-    expect run_command("generate s --seed 7") == CommandResult { stdout: step_summary }
-    expect run_command("generate c --seed 7 --pattern circuit")
-      == CommandResult { stdout: circuit_summary }
-  })
-}
-
-test "generate sums up the field days" with scenarios {
-  small = "--seed 18 --size 4x3 --loop 4 --pattern circuit"
-  (options, summary) = each(
-    (
-      "--seed 7 --day-hours 8",
-      """
-        456 readings at 48 stations, over 51.9 hours from 2025-09-22
-        3 field days, the longest 6.21 hours
-        8 tares on 151 legs
-        standard deviation in uGal: signal 2483, tide 34, drift 246, tares 136
-
-        """,
-    ),
-    (
-      "{small} --day-hours 1.6",
-      """
-        45 readings at 12 stations, over 1.6 hours from 2025-04-29
-        1 field day, the longest 1.60 hours
-        1 tare on 14 legs
-        standard deviation in uGal: signal 633, tide 22, drift 15, tares 40
-
-        """,
-    ),
-    (
-      "{small} --day-hours 1.59",
-      """
-        48 readings at 12 stations, over 24.5 hours from 2025-04-29
-        2 field days, the longest 1.14 hours
-        1 tare on 15 legs
-        standard deviation in uGal: signal 619, tide 19, drift 85, tares 41
-
-        """,
-    ),
-    (
-      "--seed 7 --day-hours 2.13 --tare-chance 1",
-      """
-        471 readings at 48 stations, over 169.8 hours from 2025-09-22
-        8 field days, the longest 2.13 hours
-        149 tares on 156 legs
-        standard deviation in uGal: signal 2458, tide 32, drift 531, tares 498
-
-        """,
-    ),
-  )
-  with_tool(() => {
-    expect run_command("generate a {options}") == CommandResult { stdout: summary }
-    expect run_command("generate b {options}") == CommandResult { stdout: summary }
-    expect survey_files("a") == survey_files("b")
-    expect_consistent_files("a")
-  })
-}
-
-const loop_a_day = "--spacing 0.001 --loop 1 --pattern circuit --readings 1 --day-hours 0.12"
-
-test "thousands of field days take a comma" with scenarios {
-  with_tool(() => {
-    summary = run_command("generate s --seed 7 --size 1201x1 {loop_a_day}").stdout
-    expect summary.lines()[1] == "1,200 field days, the longest 0.12 hours"
-  })
-}
-
-test "a single field day only adds the day's column and the option" with scenarios {
-  with_tool(() => {
-    run_cleanly("generate plain --seed 7")
-    run_cleanly("generate day --seed 7 --day-hours 23.99")
-    for file in dataset.File.all {
-      plain = contents("plain/{file.path}")
-      expect contents("day/{file.path}") == match file {
-        :readings => plain.replace("\n", ",1\n").replace("ugal,1\n", "ugal,day\n")
-        :options => plain.replace("\n", " --day-hours 23.99\n")
-        :stations | :legs | :parts | :bodies => plain
-      }
-    }
-  })
-}
-
-test "a plan that can't be done in days is refused, and nothing is written" with scenarios {
-  (options, message) = each(
-    (
-      "--day-hours 2.12",
-      "the longest loop needs --day-hours 2.13 or more; allow that, or try a smaller --loop",
-    ),
-    (
-      "--size 2x1 --spacing 0.001 --pattern circuit --readings 500 --day-hours 23.99",
-      "no day is long enough for the longest loop, which needs 25.06 hours; try a smaller --loop",
-    ),
-    (
-      "--size 200x200 {loop_a_day}",
-      "the survey would run into the year 2100, where the tide model ends",
-    ),
-  )
-  with_tool(() => {
-    expect run_command("generate s --seed 7 {options}") == refusal(2, message)
-    expect read_file("s/readings.csv") is none
   })
 }
 
@@ -666,6 +406,7 @@ type Heading = sigma | padded_sigma | empty | blank | drawn(List<u8>)
 
 // `place` counts from the end of the row.
 data OtherColumn { place: u8 = 0, heading: Heading, cell: List<u8> }
+
 type OtherColumns = List<OtherColumn> where it.size <= 6
 
 fn Heading.bytes(self) -> List<u8> {
@@ -900,6 +641,7 @@ test "an empty row stands in for no station or leg, and an empty cell isn't 0" w
 
 // A row whose scored cells are each `spaces` wide, and whose one other cell has the note.
 type Spaces = Int where 0 <= it <= 3
+
 data EmptyRow { file: u8, place: u8, spaces: Spaces, note: List<u8> }
 type EmptyRows = List<EmptyRow> where it.size <= 12
 
