@@ -1,13 +1,8 @@
 // These tests run the real main on a simulated machine.
 import file_details
-import tasks
-import unix { Metadata }
-import generator/dataset { LegRow, ReadingRow, StationRow, rows_of }
-import server/scenarios {
-  CommandResult, check_all_or_nothing, check_concurrent, main_host, read_file, run_command,
-  start_command, write_file,
-}
-import ./tests/made_surveys { expect_consistent_files, reading_rows, survey_files }
+import generator/dataset { LegRow, StationRow, rows_of }
+import server/scenarios { CommandResult, main_host, read_file, run_command, write_file }
+import ./tests/entries { Entry }
 
 pub fn with_tool(scene: fn()) { scenarios.run(main, autostart: false, scene) }
 
@@ -25,317 +20,6 @@ pub fn contents(path: Str) -> Text { read_file(path) else panic("{path} is missi
 test "the help gives the default pattern, --day-hours and --tare" with scenarios {
   words = each("(step by default)", "--day-hours H", "--tare READING:SIZE")
   with_tool(() => { expect run_command("generate --help").stdout.contains(words) })
-}
-
-const staff = 50
-
-// An empty folder that only I and the staff may use.
-fn make_guarded_folder(path: Path) {
-  file_details.make_folder(path, 0o750)
-  file_details.chown(path, none, staff)
-}
-
-fn metadata(path: Path) -> Metadata? { file_details.metadata(path, follow: false) }
-
-fn everything_here() -> List<(List<u8>?, Metadata?)> {
-  io.walk(".", _ => true).map(entry => {
-    is_file = io.stat_no_follow(entry.path)?.kind == :file
-    bytes: List<u8>? = if is_file { io.read(entry.path) } else { none }
-    (bytes, metadata(entry.path))
-  })
-}
-
-fn file_exists(path: Str) -> CommandResult { refusal(1, "\"{path}\": it already exists") }
-
-fn folder_exists(path: Str) -> CommandResult {
-  refusal(1, "\"{path}\": it already exists; name a new folder inside it")
-}
-
-test "an empty folder that guards the truth is refused, and can hold a new one" with scenarios {
-  with_tool(() => {
-    make_guarded_folder("exam")
-    result = run_command("generate exam --seed 1")
-    expect metadata("exam")?.group == staff
-    expect result == folder_exists("exam")
-
-    run_cleanly("generate exam/survey --seed 7 --size 3x1 --tare-chance 0 --tare 10:80")
-    expect metadata("exam") is some(exam) and exam.group == staff and exam.mode == 0o750
-  })
-}
-
-// What can be found under a name.
-type Entry = file | pipe | empty_folder | folder_with(file: Text) | survey | link_to(target: Text)
-
-fn Entry.make(self, name: Str) {
-  path = system.any_path(name)
-  match self {
-    :file => write_file(name, "mine")
-    :pipe => file_details.make_pipe(path, 0o600)
-    :empty_folder => make_guarded_folder(path)
-    :folder_with(file) => {
-      make_guarded_folder(path)
-      write_file("{name}/{file}", "mine")
-    }
-    :survey => run_cleanly("generate {name} --seed 2")
-    :link_to(target) => file_details.make_symlink(system.any_path(target), path)
-  }
-}
-
-const existing_folders: List<Entry> = [
-  :empty_folder,
-  :survey,
-  :folder_with("notes.txt"),
-  :folder_with(".hidden"),
-  :folder_with("truth/legs.csv"),
-  :folder_with("deep/down/notes.txt"),
-  :link_to("/here/other"),
-]
-
-const existing_files: List<Entry> = [
-  :file,
-  :pipe,
-  :link_to("/here/other/notes.txt"),
-  :link_to("/here/nowhere"),
-]
-
-test "whatever has the survey's name is refused and left untouched" with scenarios {
-  existing = each(existing_folders + existing_files)
-  name = each("year/exam", "year/exam/", "./year//exam", "/here/year/exam")
-  with_tool(() => {
-    io.make_folders("year")
-    Entry.folder_with("notes.txt").make("other")
-    existing.make("year/exam")
-    before = everything_here()
-    result = run_command("generate {name} --seed 1 --size 2x1")
-    expect everything_here() == before
-    expect result
-      == if existing_folders.has(existing) { folder_exists(name) } else { file_exists(name) }
-  })
-}
-
-test "a folder that's named by dots already exists" with scenarios {
-  name = each(".", "./", "..", "/", "exam/.", "exam/..")
-  with_tool(() => {
-    make_guarded_folder("exam")
-    before = everything_here()
-    expect run_command("generate {name} --seed 7 --size 2x1") == folder_exists(name)
-    expect everything_here() == before
-  })
-}
-
-test "a folder that I make while generate runs isn't replaced" with scenarios {
-  delay = each(0..40) * 2ms
-  with_tool(() => {
-    run = start_command("generate exam --seed 1 --size 2x1")
-    _ = tasks.sleep(delay)
-    make_guarded_folder("exam") catch io.Error { reason: :exists, .. } {
-      expect run.wait_for_exit(10s) == 0
-      return
-    }
-
-    mine = metadata("exam")
-    expect run.wait_for_exit(10s) == 1 and run.stderr() == folder_exists("exam").stderr
-    expect metadata("exam") == mine and not io.exists(".partial-tree-of-exam")
-  })
-}
-
-test "a survey's folder needs a parent and a name" with scenarios {
-  with_tool(() => {
-    expect run_command("generate no/s --seed 1") == refusal(1, `"no/s": no such file or folder`)
-    expect run_command("generate no/. --seed 1")
-      == refusal(1, `"no/.": the path or the operation is invalid`)
-    expect read_file("no/s/readings.csv") is none and read_file("readings.csv") is none
-  })
-}
-
-test "whatever fails, a survey's folder is whole or absent" with scenarios {
-  with_tool(() => check_all_or_nothing("generate s --seed 1 --size 2x1"))
-}
-
-test "two surveys made at once in one folder aren't mixed" with scenarios {
-  with_tool(() => {
-    check_concurrent("generate s --seed 1 --size 2x1", "generate s --seed 2 --size 2x1")
-  })
-}
-
-test "a placed tare is counted and scored like any other" with scenarios {
-  options = "--seed 7 --size 3x1 --tare-chance 0 --tare 10:80"
-  summary = """
-    24 readings at 3 stations, over 0.7 hours from 2025-09-22
-    1 tare on 7 legs
-    standard deviation in uGal: signal 1488, tide 5, drift 5, tares 39
-
-    """
-  scored = """
-    station  gravity     answer  error
-    BASE           0      0.000  0.000
-    R1C2       -3155  -3155.000  0.000
-    R1C3       -2941  -2941.000  0.000
-
-    leg  from  to    drift  answer  error  tare  answer  error
-      1  BASE  R1C2      2   2.000  0.000     0   0.000  0.000
-      2  R1C2  BASE      3   3.000  0.000     0   0.000  0.000
-      3  BASE  R1C2      2   2.000  0.000    80  80.000  0.000  found
-      4  R1C2  R1C3      2   2.000  0.000     0   0.000  0.000
-      5  R1C3  R1C2      2   2.000  0.000     0   0.000  0.000
-      6  R1C2  R1C3      3   3.000  0.000     0   0.000  0.000
-      7  R1C3  BASE      2   2.000  0.000     0   0.000  0.000
-
-    error in uGal    rms  largest
-    stations       0.000    0.000
-    drift          0.000    0.000
-    tares          0.000    0.000
-    tares: 1 found, 0 missed, 0 spurious
-
-    """
-  with_tool(() => {
-    expect run_command("generate s {options}") == CommandResult { stdout: summary }
-    expect run_command("score s/truth s/truth") == CommandResult { stdout: scored }
-    expect_consistent_files("s")
-  })
-}
-
-test "in a ladder, a tare can be placed on the way back" with scenarios {
-  options = "--seed 7 --size 4x1 --pattern ladder --tare-chance 0 --tare 13:-60"
-  summary = """
-    21 readings at 4 stations, over 0.6 hours from 2025-09-22
-    1 tare on 6 legs
-    standard deviation in uGal: signal 1403, tide 5, drift 5, tares 30
-
-    """
-  scored = """
-    station  gravity     answer  error
-    BASE           0      0.000  0.000
-    R1C2       -3054  -3054.000  0.000
-    R1C3       -2521  -2521.000  0.000
-    R1C4          52     52.000  0.000
-
-    leg  from  to    drift  answer  error  tare   answer  error
-      1  BASE  R1C2      2   2.000  0.000     0    0.000  0.000
-      2  R1C2  R1C3      3   3.000  0.000     0    0.000  0.000
-      3  R1C3  R1C4      2   2.000  0.000     0    0.000  0.000
-      4  R1C4  R1C3      2   2.000  0.000   -60  -60.000  0.000  found
-      5  R1C3  R1C2      2   2.000  0.000     0    0.000  0.000
-      6  R1C2  BASE      3   3.000  0.000     0    0.000  0.000
-
-    error in uGal    rms  largest
-    stations       0.000    0.000
-    drift          0.000    0.000
-    tares          0.000    0.000
-    tares: 1 found, 0 missed, 0 spurious
-
-    """
-  with_tool(() => {
-    expect run_command("generate s {options}") == CommandResult { stdout: summary }
-    expect run_command("score s/truth s/truth") == CommandResult { stdout: scored }
-    expect_consistent_files("s")
-  })
-}
-
-test "placed tares replace chance's on their own legs, and leave the others" with scenarios {
-  options = "--seed 3 --size 2x2 --pattern circuit --readings 1"
-    + " --tare-chance 1 --tare 5:-2000 --tare 2:20"
-  summary = """
-    5 readings at 4 stations, over 0.3 hours from 2025-08-22
-    4 tares on 4 legs
-    standard deviation in uGal: signal 574, tide 4, drift 4, tares 768
-
-    """
-  scored = """
-    station  gravity     answer  error
-    BASE           0      0.000  0.000
-    R1C2         625    625.000  0.000
-    R2C2         -76    -76.000  0.000
-    R2C1       -1149  -1149.000  0.000
-
-    leg  from  to    drift  answer  error   tare     answer  error
-      1  BASE  R1C2      2   2.000  0.000     20     20.000  0.000  found
-      2  R1C2  R2C2      3   3.000  0.000     48     48.000  0.000  found
-      3  R2C2  R2C1      2   2.000  0.000     72     72.000  0.000  found
-      4  R2C1  BASE      3   3.000  0.000  -2000  -2000.000  0.000  found
-
-    error in uGal    rms  largest
-    stations       0.000    0.000
-    drift          0.000    0.000
-    tares          0.000    0.000
-    tares: 4 found, 0 missed, 0 spurious
-
-    """
-  with_tool(() => {
-    expect run_command("generate s {options}") == CommandResult { stdout: summary }
-    expect run_command("score s/truth s/truth") == CommandResult { stdout: scored }
-    expect_consistent_files("s")
-  })
-}
-
-test "in field days, a tare goes by the reading's number in that survey's sheet" with scenarios {
-  summary = """
-    456 readings at 48 stations, over 51.9 hours from 2025-09-22
-    3 field days, the longest 6.21 hours
-    9 tares on 151 legs
-    standard deviation in uGal: signal 2483, tide 34, drift 246, tares 178
-
-    """
-  with_tool(() => {
-    run_cleanly("generate plain --seed 7 --day-hours 8")
-    expect run_command("generate s --seed 7 --day-hours 8 --tare 208:-500")
-      == CommandResult { stdout: summary }
-    expect_consistent_files("s")
-
-    // The sheet differs only in the values from that reading on.
-    expect reading_rows("s") == reading_rows("plain").map(row => {
-      ReadingRow {
-        ..row,
-        gravity_ugal: row.gravity_ugal + if row.reading >= 208 { -500 } else { 0 },
-      }
-    })
-
-    expect contents("s/readings.csv").lines()[..208]
-      == contents("plain/readings.csv").lines()[..208]
-  })
-}
-
-test "the order of the placed tares changes no file" with scenarios {
-  with_tool(() => {
-    run_cleanly("generate a --seed 7 --tare 100:-20 --tare 4:+2000 --tare 22:80")
-    run_cleanly("generate b --tare 22:80 --tare 100:-20 --seed 7 --tare 4:2000")
-    expect survey_files("a") == survey_files("b")
-    expect contents("a/truth/options.txt")
-      .ends_with("0.05 --tare 4:2000 --tare 22:80 --tare 100:-20\n")
-  })
-}
-
-test "a tare that can't be placed is refused, and nothing is written" with scenarios {
-  (options, reason) = each(
-    ("--size 3x1 --tare 28:80", "28: the survey ends at reading 24"),
-    (
-      "--tare 10:80 --tare 9223372036854775807:80",
-      "9223372036854775807: the survey ends at reading 450",
-    ),
-    ("--size 3x1 --tare 13:80 --tare 13:-50", "13: that reading is named twice"),
-    ("--tare 1:80", "1: it opens the survey, so the meter hasn't been carried yet"),
-    ("--tare 11:80", "11: it isn't the first of its occupation, so the meter isn't being carried"),
-    (
-      "--size 3x1 --tare 11:80",
-      "11: it isn't the first of its occupation, so the meter isn't being carried",
-    ),
-    ("--day-hours 8 --tare 175:80", "175: it follows a night, when the meter isn't carried"),
-  )
-  with_tool(() => {
-    expect run_command("generate s --seed 7 {options}")
-      == refusal(2, "can't place a tare before reading {reason}")
-    expect read_file("s/readings.csv") is none
-  })
-}
-
-test "a tare of another form or size is a bad option" with scenarios {
-  tare = each("10:-19", "10:2001", "10:80.5", "10", "0:80", "-4:80")
-  message = "--tare must be READING:SIZE, such as 10:80, with a reading from 1 and a whole size"
-    + " from 20 to 2000 or -20 to -2000 (see --help)"
-  with_tool(() => {
-    expect run_command("generate s --seed 7 --size 3x1 --tare {tare}") == refusal(2, message)
-    expect read_file("s/readings.csv") is none
-  })
 }
 
 test "the truth scored against itself has no error on any station or leg" with scenarios {
