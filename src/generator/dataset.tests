@@ -62,7 +62,7 @@ test "each reading has the tide of its printed place and time" (small: SmallPlan
   expect_tides_of_printed_places(Dataset.new(small.plan()))
 }
 
-test "so it does at the far corners of the widest grid" {
+test "each reading has its own tide, even at the far corners of the widest grid" {
   size = GridSize { columns: 3, rows: 3 }
   plan = Plan { ..sample_plan, size, spacing: 500_000, pattern: each(plan.Pattern.all) }
   expect_tides_of_printed_places(Dataset.new(plan))

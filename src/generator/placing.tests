@@ -94,7 +94,11 @@ test "a tare is placed or refused as modelled, at every reading and past the las
 data Wish { place: u16, size: TareSize }
 type Wishes = List<Wish> where it.size <= 12
 
-test "so are several, in any order" (small: SmallPlan, has_days: Bool, wishes: Wishes) {
+test "several tares are placed or refused as modelled, in any order" (
+  small: SmallPlan,
+  has_days: Bool,
+  wishes: Wishes,
+) {
   plan = if has_days { in_short_days(small.plan()) } else { small.plan() }
   plain = Survey.new(plan)
   rows = sheet(plain)

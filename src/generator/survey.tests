@@ -175,7 +175,7 @@ test "a survey in days is the unbroken one, with the model's nights" (small: Sma
   for hundredths in [-1, 0, Int(spare), 2400] { expect_days_as_modelled(small.plan(), hundredths) }
 }
 
-test "so it is at every limit from too short to a single day" {
+test "the days are as modelled at every limit, from too short to a single day" {
   size = GridSize { columns: 4, rows: 3 }
   plan = Plan {
     ..sample_plan,
