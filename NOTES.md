@@ -71,6 +71,9 @@ None.
   and headings in capitals are refused.
 - Each column that's scored has to be there just once, and one that's there twice is reported before
   any row. The others may share a name. Any number of spaces and tabs may pad a heading or a cell.
+  A heading with a line break or a form feed around the name isn't that column, but does repeat it.
+- A missing column is reported on the line of the first row, even an empty one. If there's no row,
+  the file is refused for having no stations or legs.
 - Empty rows are skipped in the truth's files too, and line numbers in messages still count them.
 - A row with only some of its scored cells empty is refused, and so is one with the wrong number of
   cells, even if they're all empty or the missing one isn't scored. Each message says why.

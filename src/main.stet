@@ -10,6 +10,7 @@ import generator/plan {
   Chance, Count, DayHours, GridSize, Pattern, PlacedTare, Plan, Spacing, Unworkable,
 }
 import scoring/report
+import scoring/rows { Malformed }
 import scoring/score
 import scoring/solution { Solution }
 
@@ -219,11 +220,7 @@ fn load(folder: Path, max_stations_bytes: Int, max_legs_bytes: Int) -> Solution 
   }
 }
 
-fn parse_file<T: Owned>(
-  path: Path,
-  max_bytes: Int,
-  parse: fn([u8]) -> T fails solution.Malformed,
-) -> T {
+fn parse_file<T: Owned>(path: Path, max_bytes: Int, parse: fn([u8]) -> T fails Malformed) -> T {
   file = open_ordinary_file(path)
   if file.size() > max_bytes {
     problem = "it's too large; the most allowed is {max_bytes.with_commas()} bytes"

@@ -2,7 +2,7 @@
 pub module
 
 import csv
-import system
+import ./rows { Malformed, for_each_row }
 
 // Exact to a nanogal, so that an error is never an artefact of floating point.
 pub type Microgals = Decimal(3)
@@ -18,9 +18,6 @@ pub type Stations = Map<Text, Value> where it.has(base) and it.size >= 2
 pub type Legs = Map<Int, Leg> where it.size >= 1
 
 pub data Solution { stations: Stations, legs: Legs }
-
-// What's wrong with a file.
-pub data Malformed { message: Text }
 
 // How much of a station's name a refusal gives, in Unicode code points.
 pub const max_name_characters = 100
@@ -70,103 +67,6 @@ pub fn read_legs(file: [u8]) -> Legs fails Malformed {
   })
 
   Legs.of(legs) else fail Malformed { message: "there are no legs" }
-}
-
-// Only `Row`'s own columns matter. The others may share a name, or hold text that isn't UTF-8, and
-// a row with nothing in its own is skipped.
-fn for_each_row<Row: csv.Csv + Owned>(file: [u8], handle: fn(Row, Int) fails Malformed) {
-  if file is [0xff, 0xfe, ..] | [0xfe, 0xff, ..] {
-    fail Malformed { message: "it's UTF-16, and has to be saved as UTF-8" }
-  }
-
-  text = file.utf8_lossy()
-  lines = text.lines()
-  var reader = new_reader(), header_lines = 0
-  while reader.names.is_empty() and header_lines < lines.size {
-    if reader.add_line(lines[header_lines]) is :invalid(kind) {
-      fail not_csv(kind, reader.error_line())
-    }
-
-    header_lines += 1
-  }
-
-  names = csv.column_names<Row>()
-  for name in names {
-    if reader.names.count(heading => heading.trim() == name) > 1 {
-      fail Malformed { message: "two columns are named {name}" }
-    }
-  }
-
-  // If a column is missing, the first row is decoded even if it's empty, and that says what's wrong
-  // with the header as it's written.
-  columns = names.filter_map(name => find_column(reader.names, name))
-  has_all_columns = columns.size == names.size
-  if has_all_columns { restart_with_bare_header(edit reader, columns, header_lines) }
-
-  for line in lines[header_lines..] {
-    match reader.add_line(line) {
-      :row if has_all_columns and columns.all(column => column.is_empty_in(reader.row)) => {}
-      :row => {
-        row = reader.decode<Row>(csv.RecordOptions { trim_cells: true }) catch e {
-          fail bad_row(e, columns)
-        }
-
-        handle(row, reader.line)
-      }
-      :need_input => {}
-      :invalid(kind) => fail not_csv(kind, reader.error_line())
-    }
-  }
-
-  if reader.end() is :invalid(kind) { fail not_csv(kind, reader.error_line()) }
-}
-
-fn new_reader() -> csv.LineReader {
-  csv.named_line_reader_with(csv.Options {
-    header_rules: csv.HeaderRules { duplicate_names: :first },
-    max_row_bytes: system.no_limit,
-  })
-}
-
-// What `trim_cells` takes off each cell and each heading.
-const padding = ascii_set(" \t")
-
-// A column that's scored. Its heading is its name with any padding.
-data Column { name: Text, heading: Text, position: Size }
-
-fn find_column(headings: [Text], name: Str) -> Column? {
-  position = try headings.find_where(heading => heading.trim_chars(padding) == name)
-  Column { name, heading: headings[position], position }
-}
-
-fn Column.is_empty_in(self, row: [Text]) -> Bool { row[@position].trim_chars(padding).is_empty() }
-
-// `decode` goes over every heading again for each row, so the rows are read under a header that has
-// only the scored columns' names. It ends on the same line as the file's, to keep the line numbers.
-fn restart_with_bare_header(edit reader: csv.LineReader, columns: [Column], header_lines: Int) {
-  var header = ""
-  for position in 0..reader.names.size {
-    if position > 0 { header.push(',') }
-    if columns.first_where(column => column.position == position) is some(scored) {
-      header.add(scored.name)
-    }
-  }
-
-  reader = new_reader()
-  for _ in 1..header_lines { _ = reader.add_line("") }
-  _ = reader.add_line(header)
-}
-
-// The message gives the column's heading as the file has it.
-fn bad_row(error: csv.RecordError, columns: [Column]) -> Malformed {
-  heading = columns.first_where(column => column.name == error.column)?.heading else error.column
-  as_written = csv.RecordError { ..error, column: heading }
-  Malformed { message: "{as_written}" }
-}
-
-fn not_csv(kind: csv.ErrorKind, line: Int) -> Malformed {
-  error = csv.ParseError { line, kind }
-  Malformed { message: "{error}" }
 }
 
 fn value(microgals: F64, line: Int) -> Value {
