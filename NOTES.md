@@ -80,5 +80,6 @@ None.
 - Values have to be within ±10¹² µGal.
 - An answer is refused if it adds a station or a leg, or gives a leg other ends than the survey's.
 - `score` reports only the first thing that it refuses. It looks at whether ANSWER is a link, then
-  at the truth's files, and then at the answer's, with stations.csv before legs.csv.
+  at the truth's files, and then at the answer's, with stations.csv before legs.csv. A truth with
+  an empty name is refused, but only once both of its files have been read.
 - The base is left out of the stations' RMS error, since its error is always 0.

@@ -64,19 +64,10 @@ fn refuse_link(answer: cli.File) {
   }
 }
 
-// An answer's names have to be the truth's, so this rules out an empty one there too.
 fn load_truth(folder: Path) -> Solution {
   truth = load(folder, system.no_limit, system.no_limit)
-  if truth.stations.has("") {
-    fail BadFile { path: stations_file(folder), problem: "a station's name is empty" }
-  }
-
-  for number, leg in truth.legs {
-    if leg.from.is_empty() or leg.to.is_empty() {
-      fail BadFile { path: legs_file(folder), problem: "leg {number}'s from or to is empty" }
-    }
-  }
-
+  in_file(stations_file(folder), () => solution.refuse_empty_name(truth.stations))
+  in_file(legs_file(folder), () => solution.refuse_empty_end(truth.legs))
   truth
 }
 
@@ -105,7 +96,12 @@ fn parse_file<T: Owned>(path: Path, max_bytes: Int, parse: fn([u8]) -> T fails M
   }
 
   bytes = file.read_all(max_bytes)
-  parse(bytes) catch e { fail BadFile { path, problem: e.message } }
+  in_file(path, () => parse(bytes))
+}
+
+// Adds the file's path to whatever `work` finds wrong with it.
+fn in_file<T: Owned>(path: Path, work: fn() -> T fails Malformed) -> T {
+  work() catch e { fail BadFile { path, problem: e.message } }
 }
 
 // The look at its kind only gives the reason. It's the way of opening that keeps out a link or a

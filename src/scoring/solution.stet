@@ -69,6 +69,20 @@ pub fn read_legs(file: [u8]) -> Legs fails Malformed {
   Legs.of(legs) else fail Malformed { message: "there are no legs" }
 }
 
+// These two rules are only for the truth, once both of its files have been read. An answer's names
+// have to be the truth's, so an empty one there is refused as a mismatch.
+pub fn refuse_empty_name(stations: Stations) fails Malformed {
+  if stations.has("") { fail Malformed { message: "a station's name is empty" } }
+}
+
+pub fn refuse_empty_end(legs: Legs) fails Malformed {
+  for number, leg in legs {
+    if leg.from.is_empty() or leg.to.is_empty() {
+      fail Malformed { message: "leg {number}'s from or to is empty" }
+    }
+  }
+}
+
 fn value(microgals: F64, line: Int) -> Value {
   if Microgals.from_float(microgals, :half_even) is some(rounded)
       and Value.of(rounded) is some(valid) {
