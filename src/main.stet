@@ -8,6 +8,7 @@ import generator/dataset { Dataset }
 import generator/plan {
   Chance, Count, DayHours, GridSize, Pattern, PlacedTare, Plan, Spacing, Unworkable,
 }
+import scoring/refusal { Mismatch }
 import scoring/report
 import scoring/score
 import ./folders
@@ -128,18 +129,14 @@ fn print_score(truth: cli.File, answer: cli.File) -> u8 {
       io.Error(failure) => io.report(file_error, "gravsim: {failure}")
       folders.BadFile(bad) =>
         io.report(file_error, "gravsim: {bad.path}: {system.unquoted_line(bad.problem)}")
-      score.Mismatch(mismatch) => io.report(file_error, mismatch_line(mismatch))
+      Mismatch(mismatch) => {
+        line = mismatch.bounded_line(message => "gravsim: {system.unquoted_line(message)}")
+        io.report(file_error, line)
+      }
     }
   }
 
   print(report.as_text(scored))
-}
-
-// A refusal is at most 2,000 bytes with its line break. A character can take 12 once it's escaped,
-// so there isn't always room for 100 of each of a leg's ends, but there is for 80.
-fn mismatch_line(mismatch: score.Mismatch) -> LogLine {
-  line: LogLine = "gravsim: {system.unquoted_line(mismatch.message())}"
-  if line.size < 2000 { line } else { "gravsim: {system.unquoted_line(mismatch.message(80))}" }
 }
 
 fn print(text: Str) -> u8 {

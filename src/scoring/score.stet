@@ -1,7 +1,8 @@
 // Compares a reducer's answer with the truth.
 pub module
 
-import ./solution { Microgals, NameLength, Solution, Value, base, max_name_characters, short_name }
+import ./refusal { Mismatch }
+import ./solution { Microgals, Solution, Value, base }
 
 pub data Comparison { truth: Microgals, answer: Microgals }
 
@@ -18,28 +19,6 @@ pub data LegScore { number: Int, from: Text, to: Text, drift: Comparison, tare: 
 
 // Both lists are in the truth's order.
 pub data Score { stations: List<StationScore>, legs: List<LegScore> }
-
-// How an answer fails to be about the truth's survey.
-pub type Mismatch =
-  | missing_station(Text)
-  | unknown_station(Text)
-  | missing_leg(Int)
-  | unknown_leg(Int)
-  | wrong_ends(number: Int, from: Text, to: Text)
-
-pub fn Mismatch.message(self, length: NameLength = max_name_characters) -> Text {
-  claim result.size <= 900
-
-  match self {
-    :missing_station(name) => "the answer leaves out station {short_name(name, length)}"
-    :unknown_station(name) =>
-      "the answer has station {short_name(name, length)}, which isn't in the survey"
-    :missing_leg(number) => "the answer leaves out leg {number}"
-    :unknown_leg(number) => "the answer has leg {number}, which isn't in the survey"
-    :wrong_ends(number, from, to) => "the answer's leg {number} should go "
-      + "from {short_name(from, length)} to {short_name(to, length)}"
-  }
-}
 
 spec fn is_same_survey(a: Solution, b: Solution) -> Bool {
   (every name, _ in a.stations { b.stations.has(name) })

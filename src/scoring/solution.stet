@@ -2,6 +2,7 @@
 pub module
 
 import csv
+import ./refusal { short_name }
 import ./rows { Malformed, for_each_row }
 
 // Exact to a nanogal, so that an error is never an artefact of floating point.
@@ -18,26 +19,6 @@ pub type Stations = Map<Text, Value> where it.has(base) and it.size >= 2
 pub type Legs = Map<Int, Leg> where it.size >= 1
 
 pub data Solution { stations: Stations, legs: Legs }
-
-// How much of a station's name a refusal gives, in Unicode code points.
-pub const max_name_characters = 100
-pub type NameLength = Int where 0 <= it <= max_name_characters
-
-// A station's name as a refusal gives it.
-pub fn short_name(name: Str, max_characters: NameLength = max_name_characters) -> Text {
-  claim result.size <= 4 * max_characters + 3
-
-  var kept = "", count = 0
-  for character in name.chars {
-    invariant count <= max_characters and kept.size <= 4 * count
-
-    if count == max_characters { return "{kept}..." }
-    kept.push_char(character)
-    count += 1
-  }
-
-  kept
-}
 
 data StationRow { station: Text, gravity_ugal: F64 }
 data LegRow { leg: Int, from: Text, to: Text, drift_ugal: F64, tare_ugal: F64 }
