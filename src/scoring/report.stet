@@ -5,16 +5,13 @@ import unicode
 import ./score { Comparison, Score }
 import ./solution { Microgals, Value, base }
 
-// Readings are in whole microgals, so anything less than this isn't taken for a tare.
-const smallest_tare: Microgals = 0.5
+// Readings are in whole microgals, so on a leg with no tare, an answer below this is taken for 0.
+const spurious_threshold: Microgals = 0.5
 
 type Verdict = found | missed | spurious
 
-spec fn has_right_sign(tare: Comparison) -> Bool {
-  (tare.truth > 0 and tare.answer > 0) or (tare.truth < 0 and tare.answer < 0)
-}
-
-// The answer is strictly between a half of the tare and one and a half times it.
+// The answer is strictly between a half of the tare and one and a half times it, so it's never 0
+// or of the wrong sign.
 spec fn is_within_half(tare: Comparison) -> Bool {
   tare.truth < tare.answer * 2 < tare.truth * 3 or tare.truth * 3 < tare.answer * 2 < tare.truth
 }
@@ -25,13 +22,12 @@ fn verdict(tare: Comparison) -> Verdict? {
   claim (result is some(:found) | some(:missed)) == (tare.truth != 0)
   claim (result is some(:found)) == is_within_half(tare)
 
-  // A right answer is never marked down, and one with no tare or the wrong sign gets no credit.
+  // A right answer is never marked down.
   claim if tare.answer == tare.truth { result is some(:found) | none }
-  claim if result is some(:found) { has_right_sign(tare) }
 
   if tare.truth != 0 {
     if tare.error().abs() * 2 < tare.truth.abs() { :found } else { :missed }
-  } else if tare.answer.abs() >= smallest_tare {
+  } else if tare.answer.abs() >= spurious_threshold {
     :spurious
   } else {
     none
@@ -72,8 +68,6 @@ data Summary {
 
 fn Summary.of(score: Score) -> Summary {
   // No error is hidden by the summary, and none is made up.
-  claim (result.station_error.largest == 0)
-    == every station in score.stations { station.name == base or station.gravity.error() == 0 }
   claim is_largest_error(
     result.station_error.largest,
     score.stations.filter(station => station.name != base).map(station => station.gravity),
@@ -85,12 +79,11 @@ fn Summary.of(score: Score) -> Summary {
   claim result.tares_found + result.tares_missed == score.legs.count(leg => leg.tare.truth != 0)
   claim result.tares_found == score.legs.count(leg => is_within_half(leg.tare))
 
-  // The counts never mark a right answer down, and give no credit for no tare or the wrong sign.
+  // The counts never mark a right answer down.
   claim result.tares_missed
     <= score.legs.count(leg => leg.tare.truth != 0 and leg.tare.answer != leg.tare.truth)
   claim result.tares_spurious
     <= score.legs.count(leg => leg.tare.truth == 0 and leg.tare.answer != 0)
-  claim result.tares_found <= score.legs.count(leg => has_right_sign(leg.tare))
 
   // The base's error is 0 by definition, and would flatter the average.
   surveyed = score.stations.filter(station => station.name != base)
