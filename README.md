@@ -1,39 +1,71 @@
 # gravsim
 
-Makes gravity surveys whose true answer is known, and scores how well a reducer recovered it. It's
-for teachers of field geophysics and authors of gravity reduction software.
+gravsim makes gravity surveys whose true answer is known, and scores how well an answer recovers it.
+It's for teachers of field geophysics and authors of gravity reduction software.
 
-Build it with `stet release -o out/gravsim`. Then:
+It builds rolling terrain with buried bodies, and walks a virtual meter round a grid of stations, in
+loops from a base. Each reading is its station's gravity in microgals (µGal), plus the earth tide,
+the meter's slow drift, and any tares so far. A tare is a sudden jump that the meter takes on a leg,
+as it's carried from one station to the next. A student or a program, the *reducer*, gets only the
+readings, and has to work out each station's gravity and each leg's drift and tare.
 
-    $ out/gravsim generate survey --seed 7 --size 8x6 --spacing 100 --loop 6
+## Making a survey and scoring an answer
+
+Build the program with `stet release -o out/gravsim`. Then make a small survey:
+
+    $ out/gravsim generate survey --seed 7 --size 3x1 --pattern circuit --tare 7:80
+    12 readings at 3 stations, over 0.3 hours from 2025-09-22
+    1 tare on 3 legs
+    standard deviation in uGal: signal 1526, tide 3, drift 3, tares 40
+
+Hand out survey/readings.csv, and keep survey/truth and the seed to yourself. An answer is a folder
+with a stations.csv and a legs.csv, in the same form as the truth's. This one has the stations
+nearly right, but takes most of the tare for drift:
+
+    $ mkdir answer
+    $ cat > answer/stations.csv <<END
+    station,gravity_ugal
+    BASE,0
+    R1C2,-3153
+    R1C3,-2944
+    END
+    $ cat > answer/legs.csv <<END
+    leg,from,to,drift_ugal,tare_ugal
+    1,BASE,R1C2,2,0
+    2,R1C2,R1C3,52,30
+    3,R1C3,BASE,3,0
+    END
+    $ out/gravsim score survey/truth answer
+    station  gravity     answer   error
+    BASE           0      0.000   0.000
+    R1C2       -3155  -3153.000   2.000
+    R1C3       -2941  -2944.000  -3.000
+
+    leg  from  to    drift  answer   error  tare  answer    error
+      1  BASE  R1C2      2   2.000   0.000     0   0.000    0.000
+      2  R1C2  R1C3      3  52.000  49.000    80  30.000  -50.000  missed
+      3  R1C3  BASE      2   3.000   1.000     0   0.000    0.000
+
+    error in uGal     rms  largest
+    stations        2.550    3.000
+    drift          28.296   49.000
+    tares          28.868   50.000
+    tares: 0 found, 1 missed, 0 spurious
+
+The report gives the truth, the answer and the error for each station and each leg, and then sums
+them up. Stations are relative to the base.
+
+## Planning a survey
+
+Only the seed is required. The default survey has 48 stations:
+
+    $ out/gravsim generate full --seed 7
     450 readings at 48 stations, over 16.0 hours from 2025-09-22
     8 tares on 149 legs
     standard deviation in uGal: signal 2493, tide 42, drift 143, tares 137
 
-Hand out survey/readings.csv, and keep survey/truth and the seed to yourself. For an exam, draw a
-seed of at least 18 digits at random (the largest is 18446744073709551615). Use a fresh one once any
-truth has been handed out, since a seed repeats its tares on other grids.
-
-Here's the score of an answer that's right but for one tare:
-
-    $ cp -r survey/truth answer
-    $ sed 's/,179$/,0/' survey/truth/legs.csv > answer/legs.csv
-    $ out/gravsim score survey/truth answer
-    station  gravity     answer  error
-    BASE           0      0.000  0.000
-    R1C2       -3028  -3028.000  0.000
-    ...
-    leg  from  to    drift  answer  error  tare    answer     error
-    ...
-     31  R2C7  R2C6      5   5.000  0.000   179     0.000  -179.000  missed
-    ...
-    error in uGal     rms  largest
-    stations        0.000    0.000
-    drift           0.000    0.000
-    tares          14.664  179.000
-    tares: 7 found, 1 missed, 0 spurious
-
-## Planning a survey
+For an exam, draw a seed of at least 18 digits at random (the largest is 18446744073709551615). Use
+a fresh one once any truth has been handed out, since a seed repeats its tares on other grids.
 
 `generate` only makes a new folder. It refuses any name that exists, even an empty folder or `.`,
 and leaves it untouched. To guard the truth with a folder's group or access list, make the survey
@@ -123,9 +155,9 @@ and leaves the next one for tomorrow if it would take the day over H hours. So e
 the base, though never at the visit inside a step loop. The summary rounds the longest day up, and
 its hours and legs include the nights.
 
-It's the same survey as the one at the top of this page, so the two can be compared. They have the
-same stations and bodies, the same first day, and the same carried legs, each with the same duration
-and tare. Each night takes a leg's number, so the legs after it are numbered one higher.
+It's the same survey as the default one above, so the two can be compared. They have the same
+stations and bodies, the same first day, and the same carried legs, each with the same duration and
+tare. Each night takes a leg's number, so the legs after it are numbered one higher.
 
 A plan is refused if one of its loops wouldn't fit in a day of its own. If it needs 24 hours or
 more, the message says that no day is long enough.
@@ -177,7 +209,7 @@ every leg but a night, the meter is carried. Gravity is in microgals, and times 
 A reducer writes a folder with its own stations.csv and legs.csv, in the truth's form, with every
 station and every leg once. Rows and columns may be in any order, other columns are ignored, and
 values may have fractions. A row whose scored cells are all empty or only spaces, as spreadsheets
-leave, is skipped. An empty cell is never taken as 0. test/reduce.py has a small reducer.
+leave, is skipped. An empty cell is never taken as 0.
 
 In `score TRUTH ANSWER`, TRUTH comes first. `score` can't tell if the folders are swapped.
 
@@ -202,107 +234,76 @@ An answer may come from a student's archive, so `score` refuses these:
 A copy of the truth, a hard link or a link higher up the path isn't noticed. So unpack each answer
 apart from the truth.
 
-A refusal is one line of at most 2,000 bytes, apart from the paths that you gave. It cuts a station's
-name of more than 100 characters (Unicode code points, without the padding) to its first 100 and
-`...`. Stations are still matched by their whole names, and the report prints them whole. It also
-lines up its columns, so a hand-made truth with a very long name makes a large report. One name of
-10,000 letters among 10,000 stations gives 100 MB. No answer can cause that.
+A refusal is one line of at most 2,000 bytes, apart from the paths that you gave. It cuts a
+station's name of more than 100 characters (Unicode code points, without the padding) to its first
+100 and `...`. Stations are still matched by their whole names, and the report prints them whole. It
+also lines up its columns, so a hand-made truth with a very long name makes a large report. One name
+of 10,000 letters among 10,000 stations gives 100 MB. No answer can cause that.
 
-The exit code is 0 whatever the score, 1 if a file can't be read, written or scored, and 2 for bad
-options.
+Both commands exit with 0 when they succeed, whatever the score. They exit with 1 if a file can't be
+read, written or scored, and with 2 for bad options.
+
+## Large surveys
 
 A default survey of a million stations (`--size 1000x1000 --spacing 10`) takes about 10 seconds and
 0.9 GB of memory to generate, and fills 1.4 GB of disk. Scoring it takes about 10 seconds and 2 GB.
-Circuits have about a third of the legs, and take about 4 seconds and under 1 GB for either. A survey
-has to end before 2100, which is as far as the tide has been checked, and a longer one is refused. So
-a million stations at the default spacing need a larger `--loop`, such as 50. The nights count too,
-so there's room for about 27,000 field days.
+Circuits have about a third of the legs, and take about 4 seconds and under 1 GB for either. A
+survey has to end before 2100, which is as far as the tide has been checked, and a longer one is
+refused. So a million stations at the default spacing need a larger `--loop`, such as 50. The nights
+count too, so there's room for about 27,000 field days.
 
 ## What's proved, and what's tested
 
-Proved of every survey that's made, as it stands in memory:
-- Every reading is exactly its station's signal plus its tide, its drift and the tares of the legs
-  before it.
-- A reading's tide is the tide model's for its station and time, rounded. Its drift comes from the
-  survey's one drift curve, and depends only on its time and the nights before it.
-- No tare falls within an occupation: with the tide and the drift taken off, its readings are equal.
-- Every carried leg joins two different stations. A night joins the base to itself, and has no tare.
-- Every place on the grid has a station, and the meter visits them all.
-- The meter starts and ends at the base, and goes from one loop to another only through it. No trip
-  from the base covers more than `--loop` stations.
-- The base is occupied once at the start, once for each loop (twice in the step pattern), and once
-  more after each night.
-- Field days begin 24 hours apart. Each opens and closes at the base, and lasts at most
-  `--day-hours`. All the visits to a loop's stations are on one day. Without `--day-hours` there's
-  no night.
-- Adding `--day-hours` changes no station, station's signal or buried body. The carried legs join
-  the same stations in the same order, and keep their tares, except where either survey places one.
-  The times, tides and drift can change.
-- Every placed tare is there, on the carried leg just before its reading, and at exactly its size.
-- Placing tares changes no station, body, time, tide or drift, no other leg's tare, and no reading
-  before the first placed tare.
+These are the main promises, and each is proved. The proofs cover a survey as it stands in memory,
+and an answer once it has been read and rounded to 0.001 µGal.
 
-These proofs don't say that the tide model, the drift curve, or a station's name, signal, latitude
-and longitude are right. Nor do they say which plans are accepted, or how large and how frequent
-chance's tares are. They stop short of the files, so even the numbering of the readings in
-readings.csv, which `--tare` goes by, is only tested.
+1. **The readings add up.** Each is exactly its station's signal, the model's tide for its place and
+   time, the survey's one drift curve, and the tares of the legs before it.
+2. **A tare only falls on a carried leg** between two different stations, and never within an
+   occupation or a night. Each tare that you place is there, at exactly its size.
+3. **The meter keeps to the plan.** It starts and ends at the base, returns there after each loop,
+   and misses no station. A field day holds whole loops, and lasts at most `--day-hours`.
+4. **Surveys can be compared.** Field days change no station, body or carried leg's chance tare.
+   Placing a tare changes no station, body, time, tide or drift, no other tare and no earlier
+   reading.
+5. **Only a right answer scores zero,** as the truth does against itself. An answer is refused as a
+   mismatch exactly when its stations, legs or their ends aren't the truth's. Each error is the
+   answer less the truth, and the summary's largest errors are the largest there are.
+6. **A tare is found exactly when the answer is off by less than half of it.** Every true tare
+   counts as found or missed, and an exact answer is never marked missed or spurious.
+7. **Your files are safe.** A run saves at most one folder, and never asks to replace one. `score`
+   only reads, asks for each file in a way that follows no link and takes no pipe or device, and
+   keeps to the size limit. That Stet's library does as it's asked is only tested.
 
-Proved of scoring, once the files have been read and their values rounded to 0.001 µGal. Reading,
-rounding and printing are only tested.
-- An answer is refused exactly when its stations, its legs or their ends aren't the truth's.
-- The reason for such a refusal is at most 900 bytes before it's escaped, however long the names.
-- Each station and each leg has one row, in the truth's order, with its own name, true values and
-  answered values. An error is the answer less the truth.
-- All the errors are zero exactly when the answer's values are the truth's, with stations taken
-  relative to `BASE`. So the truth scores zero against itself.
-- The summary's largest errors are the largest in the rows, and its found and missed tares add up to
-  the number of true ones.
-- A tare is found, and counted as found, exactly when the answer on its leg is off by less than half
-  of it. So an answer of 0, or of the wrong sign, never finds one.
-- A leg whose tare is answered exactly is never marked missed or spurious.
-- If an answer splits a tare into two shares that add up to it, at most one is close enough to find
-  it. That doesn't rule out guessing: an answer with the whole tare on every leg finds it, and the
-  wrong guesses show in the errors and as spurious tares.
+The compiler also checks that the generator can't reach a clock, a file or the system's randomness,
+and that scoring can't call it. Every run checks that the meter never moves by over 10 µGal between
+the readings of an occupation. `stet prove --list-claims` lists all the claims, with the lesser
+ones.
 
-Proved of the command: a run saves at most one folder, never asks for that to replace a folder, even
-an empty one, and changes files in no other way. `generate` exits with 0 only if the save succeeded.
-The saving itself is done by Stet's library, and is only tested here.
+The rest is only tested:
 
-Proved of the way that `score` asks for files. That Stet's library does as it's asked is only tested.
-- It opens a file only to read it, and only in a way that doesn't follow a link at the file's name,
-  or take a pipe or a device.
-- It reads an answer's file only after finding that its size is within the limit, and holds the read
-  to that limit, in case the file grows.
+- **The files and the report.** Tests cover writing, reading, rounding and printing, the numbering
+  of the readings, that other columns and empty rows change no score, and that a seed gives the same
+  bytes. They also cover the RMS errors and the threshold for spurious tares.
+- **The physics.** No proof says that the models are right. The tide and the signal are compared
+  with published values and a second model. Tests also cover the stations' names and degrees, the
+  terrain, the drift, the timetable, and the sizes and frequency of chance's tares.
+- **The options.** Tests check that each one reaches the survey, which plans are refused and why,
+  the order of the visits in a loop, and that a loop only waits for tomorrow if it has to.
+- **Hostile answers and failures.** Tests check that an answer's folder can't be a link, that a
+  refusal is one short line, that time is in proportion to size, and that a survey's folder appears
+  whole or not at all.
 
-Checked by the compiler: the generator can't reach a clock, a file or the system's randomness,
-scoring can't call the generator, and `score` only reads files.
+## Working on it
 
-Checked on every run: no reading is more than 10 µGal from the one before it in its occupation, which
-is half of the smallest tare. A jump in the tide model or the drift curve that broke this would stop
-the program before it wrote anything.
+`stet prove` proves the claims, and `stet test --scripts` runs the tests. NOTES.md has the rules
+that must always hold, and the finer points that this page leaves out.
 
-Only tested:
-- Writing and reading the files, and that the rules above hold in them. Each reading's tide and
-  signal are checked against its printed place and time, on grids of up to 1000 km.
-- That `score` takes its first folder as the truth, that other columns and empty rows never change a
-  score, and that an empty row is never read as a station or a leg.
-- That an answer's folder is refused if it's a link, however it's spelled, that a file of exactly
-  the size limit is scored, and that each refusal is one line with its reason.
-- Where a refusal cuts a name, and that its line is at most 2,000 bytes.
-- That the time to read a file is in proportion to its size. test/stalling.py times some 350 files
-  that have a very long heading or cell above many rows, or very many columns.
-- That a seed gives byte-identical files. test/run.sh pins those of twelve plans, which cover the
-  default, every pattern, the widest grid, the finest spacing, field days and placed tares.
-- That each option reaches the survey, which plans are refused, the timetable, and the order of the
-  visits within a loop.
-- Against a plain model of the crew: that a loop only waits for tomorrow if it has to, that a carried
-  leg keeps its duration and the first day its readings, that a quarter of a night counts for the
-  drift, and the least `--day-hours` that a refusal gives.
-- Against a plain model of the sheet: which readings can take a placed tare, and the reason that's
-  given for one that can't.
-- The physics, against published values and a second tide model, that the terrain has no cliffs, that
-  the drift is slow, and the sizes and frequency of chance's tares.
-- The RMS errors, the threshold for spurious tares, their count and the report's text,
-  all against a plain model; and the summary that `generate` prints.
-- That a survey's folder appears whole or not at all, and that whatever has its name is left
-  untouched, even a folder that's made during the run.
+src/generator makes a survey, starting from `Survey.new`, and src/scoring compares two solutions.
+src/main.stet is the command, and src/folders.stet reads a truth and an answer safely. The tests of
+the whole command are in src/tests, with a file for each subject.
+
+The scripts in test/ run the built program, whose path they need in `PROGRAM`. One of them,
+test/reduce.py, shows that the readings hold enough to recover the truth. It makes its own surveys,
+reduces three of them and has those scored, and checks the tide and the signal against its own
+formulas. It's a test, and can't be pointed at a survey of yours.
